@@ -1,0 +1,54 @@
+// The fenced grid that the dog walks in.
+import ./cards { Side }
+
+// Rows count down the page, so north is a step to the row before.
+pub table Heading | across: Int | down: Int {
+  north           | 0           | -1
+  east            | 1           | 0
+  south           | 0           | 1
+  west            | -1          | 0
+}
+
+pub table turned(heading: Heading, side: Side) -> Heading {
+  :north | :left  => :west
+  :west  | :left  => :south
+  :south | :left  => :east
+  :east  | :left  => :north
+  :north | :right => :east
+  :east  | :right => :south
+  :south | :right => :west
+  :west  | :right => :north
+}
+
+pub data Square { column: Int, row: Int }
+
+pub fn Square.ahead(self, heading: Heading, distance: Int) -> Square {
+  Square { column: @column + heading.across * distance, row: @row + heading.down * distance }
+}
+
+pub type Ground = grass | ice | obstacle | fence
+
+pub data Yard {
+  size: Int,  // The number of squares along each side.
+  start: Square,
+  heading: Heading,
+  kennel: Square,
+  ice: List<Square> = [],
+  obstacles: List<Square> = [],
+}
+
+pub fn Yard.ground(self, square: Square) -> Ground {
+  if not (0 <= square.column < @size and 0 <= square.row < @size) { return :fence }
+  if @obstacles.has(square) { return :obstacle }
+  if @ice.has(square) { :ice } else { :grass }
+}
+
+// Lists the squares inside the fence, a row at a time.
+pub fn Yard.squares(self) -> List<Square> {
+  var squares = List<Square>()
+  for row in 0..@size {
+    for column in 0..@size { squares.push(Square { column, row }) }
+  }
+
+  squares
+}
