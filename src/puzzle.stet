@@ -1,0 +1,73 @@
+// What makes a yard and a row of cards a puzzle. The sheets are drawn only from a Puzzle, and only
+// `Puzzle.of` can build one, so the maker's search needs no proof of its own.
+import ./cards { Card, Swap, deck, swapped }
+import ./walk { Walk, gets_home }
+import ./yard { Yard }
+
+pub type Grade = easy | medium | hard
+
+pub type Puzzle {
+  pub readonly grade: Grade,
+  pub readonly yard: Yard,
+  pub readonly printed: List<Card>,
+  pub readonly repair: Swap,
+}
+  // The printed program fails.
+  claim not gets_home(@yard, @printed)
+  // The key's repair works.
+  claim @repair.at < @printed.size and is_repair(@yard, @printed, @repair)
+  // No other card, in any place, does.
+  claim every other: Swap {
+    if other.at < @printed.size and is_repair(@yard, @printed, other) { other == @repair }
+  }
+  // The printed program can be played, and only an easy one crashes on its first move.
+  claim walk.run(@yard, @printed) is some(failed)
+    and (@grade == :easy or not failed.crashes_on_first_move())
+
+pub fn is_repair(yard: Yard, program: [Card], change: Swap) -> Bool {
+  gets_home(yard, swapped(program, change))
+}
+
+// Lists each way to put a card of the deck in one of `places` places.
+pub fn all_swaps(places: Size) -> List<Swap> {
+  claim every change: Swap { result.has(change) == (change.at < places) }
+
+  var swaps = List<Swap>()
+  for at in 0..places {
+    invariant every change: Swap { swaps.has(change) == (change.at < at) }
+
+    swaps.append(deck.map(card => Swap { at, card }))
+  }
+
+  swaps
+}
+
+// Returns none unless these keep all of a Puzzle's rules.
+pub fn Puzzle.of(grade: Grade, yard: Yard, printed: [Card]) -> Puzzle? {
+  failed = try walk.run(yard, printed)
+  if gets_home(yard, printed) { return none }
+  if grade != :easy and failed.crashes_on_first_move() { return none }
+
+  repairs = all_swaps(printed.size).filter(change => is_repair(yard, printed, change))
+  [repair] = repairs else return none
+  Puzzle { grade, yard, printed, repair }
+}
+
+pub fn Puzzle.corrected(self) -> List<Card> { swapped(@printed, @repair) }
+
+pub fn Puzzle.failed_walk(self) -> Walk {
+  claim result.crashed or result.stop != @yard.kennel
+  claim every step in result.steps { walk.follows_sliding_rule(@yard, step) }
+
+  walk.run(@yard, @printed) else panic("a puzzle's cards can be played")
+}
+
+pub fn Puzzle.corrected_walk(self) -> Walk {
+  claim not result.crashed and result.stop == @yard.kennel
+  claim every step in result.steps { walk.follows_sliding_rule(@yard, step) }
+
+  // The key never shows the dog getting home through an obstacle or the fence.
+  claim every step in result.steps { @yard.ground(step.target()) == :grass }
+
+  walk.run(@yard, @corrected()) else panic("a repaired puzzle's cards can be played")
+}
