@@ -1,10 +1,9 @@
 // What makes a yard and a row of cards a puzzle. The sheets are drawn only from a Puzzle, and only
 // `Puzzle.of` can build one, so the maker's search needs no proof of its own.
 import ./cards { Card, Swap, deck, swapped }
+import ./grades { Grade }
 import ./walk { Walk, gets_home }
 import ./yard { Yard }
-
-pub type Grade = easy | medium | hard
 
 pub type Puzzle {
   pub readonly grade: Grade,
