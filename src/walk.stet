@@ -95,3 +95,17 @@ pub fn Walk.slides(self) -> Int { @steps.count(step => step.length > 1) }
 pub fn Walk.squares(self) -> List<Square> {
   @steps.flat_map(step => List.filled_by(step.length, i => step.from.ahead(step.heading, i + 1)))
 }
+
+// Returns true if the dog goes between the same two squares twice, in either direction. Crossing
+// its own track doesn't count.
+pub fn Walk.retraces(self) -> Bool {
+  first = @steps.first() else return false
+  var crossed = Set<(Square, Square)>(), from = first.from
+  for to in @squares() {
+    if crossed.has((from, to)) or crossed.has((to, from)) { return true }
+    crossed.add((from, to))
+    from = to
+  }
+
+  false
+}

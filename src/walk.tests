@@ -45,3 +45,10 @@ test "the first move is the first playing of a step card, after any turns" {
   expect not walked(rows, [:step(2)]).crashes_on_first_move()
   expect not walked(rows, [:repeat(2, 2), :step(1), :turn(:left)]).crashes_on_first_move()
 }
+
+test "going back or around again retraces a walk, and meeting it doesn't" {
+  rows = [">..", "...", "..K"]
+  expect walked(rows, [:step(1), :turn(:left), :turn(:left), :step(1)]).retraces()
+  expect walked(rows, [:repeat(4, 2), :step(1), :turn(:right), :step(1)]).retraces()
+  expect not walked(rows, [:repeat(4, 2), :step(1), :turn(:right)]).retraces()
+}

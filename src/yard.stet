@@ -26,6 +26,14 @@ pub fn Square.ahead(self, heading: Heading, distance: Int) -> Square {
   Square { column: @column + heading.across * distance, row: @row + heading.down * distance }
 }
 
+pub fn Square.plus(self, offset: Square) -> Square {
+  Square { column: @column + offset.column, row: @row + offset.row }
+}
+
+pub fn Square.distance_to(self, other: Square) -> Int {
+  (@column - other.column).abs() + (@row - other.row).abs()
+}
+
 pub type Ground = grass | ice | obstacle | fence
 
 pub data Yard {
