@@ -1,0 +1,28 @@
+import ./sketch { yard_of }
+import ./yard { Square }
+
+test "an obstacle goes in a rival's way, and off the route" {
+  var yard = yard_of(["..K", ">..", "..."]), rng = random.new(1)
+  printed: List<Card> = [:step(1), :turn(:left), :step(1), :turn(:right), :turn(:left)]
+  expect block_rivals(edit yard, printed, Swap { at: 0, card: :step(2) }, edit rng)
+  expect yard.obstacles == [Square { column: 1, row: 0 }]
+}
+
+test "a rival that keeps to the route can't be blocked" {
+  var yard = yard_of([">..K", "....", "....", "...."]), rng = random.new(1)
+  expect not block_rivals(edit yard, [:step(1), :step(1)], Swap { at: 0, card: :step(2) }, edit rng)
+}
+
+test "every seed gives a fair puzzle, and the same one each time" (grade: Grade, seed: u64) {
+  made = make(grade, seed)
+  expect made == make(grade, seed)
+  expect made.corrected_walk().slides() >= grade.min_slides
+  expect not made.failed_walk().squares().has(made.yard.kennel)
+  expect rival_walks(made.yard, made.printed, made.repair).is_empty()
+}
+
+test "some easy puzzles crash on the first move, and no others do" {
+  grade = each(Grade.all)
+  puzzles = List.filled_by(100, seed => make(grade, u64(seed)))
+  expect puzzles.any(made => made.failed_walk().crashes_on_first_move()) == (grade == :easy)
+}
