@@ -1,0 +1,74 @@
+// Draws a yard. Its top left corner is at (0, 0), and each square is 100 units wide.
+import markup
+import ./art
+import ./yard { Heading, Square, Yard }
+
+pub const square_size = 100
+
+table degrees(heading: Heading) -> Int {
+  :east  => 0
+  :south => 90
+  :west  => 180
+  :north => 270
+}
+
+// Turns a picture that points east.
+pub fn facing(heading: Heading, picture: Html) -> Html {
+  "<g transform='rotate({degrees(heading)})'>{picture}</g>"
+}
+
+fn center(line: Int) -> Int { line * square_size + square_size / 2 }
+
+pub fn on_square(square: Square, kind: Str, picture: Html) -> Html {
+  (x, y) = (center(square.column), center(square.row))
+  "<g class='{kind}' transform='translate({x} {y})'>{picture}</g>\n"
+}
+
+fn column_name(column: Int) -> Text { "{Char(u8('A' + column))}" }
+
+// Returns a name such as C4, from the letters and numbers along the fence.
+pub fn square_name(square: Square) -> Text { "{column_name(square.column)}{square.row + 1}" }
+
+pub fn tile(yard: Yard, square: Square) -> Html {
+  has_tuft = (square.column + 2 * square.row) % 5 == 0
+  match yard.ground(square) {
+    :grass if has_tuft => on_square(square, "grass", "{art.grass}{art.tuft}")
+    :grass => on_square(square, "grass", art.grass)
+    :ice => on_square(square, "ice", art.ice)
+    :obstacle => on_square(square, "rock", "{art.grass}{art.rock}")
+    :fence => panic("only squares inside the fence are drawn")
+  }
+}
+
+pub fn dog(yard: Yard) -> Html {
+  on_square(yard.start, "dog", "{facing(yard.heading, art.pointer)}{art.dog}")
+}
+
+fn fence(size: Int) -> Html {
+  side = size * square_size + 16
+  var parts = List<Html>()
+  parts.push("""
+    <rect x="-8" y="-8" width="{side}" height="{side}" fill="none" stroke="#9a6b3f" stroke-width="12"/>
+    """)
+  for post in 0..=size {
+    along = post * side / size - 8
+    for (x, y) in [(along, -8), (along, side - 8), (-8, along), (side - 8, along)] {
+      parts.push("<circle cx='{x}' cy='{y}' r='10' fill='#6b4526'/>")
+    }
+  }
+
+  for line in 0..size {
+    parts.push(art.label(center(line), -26, 26, column_name(line), :middle))
+    parts.push(art.label(-34, center(line) + 9, 26, "{line + 1}", :middle))
+  }
+
+  "{parts}"
+}
+
+// Draws the yard `width` units wide, not counting the fence, with `overlay` on top of it.
+pub fn draw(yard: Yard, width: Int, overlay: Html) -> Html {
+  tiles = yard.squares().map(square => tile(yard, square))
+  kennel = on_square(yard.kennel, "kennel", art.kennel)
+  picture: Html = "<g class='yard'>{tiles}{fence(yard.size)}{kennel}{dog(yard)}{overlay}</g>"
+  art.placed(0, 0, picture, F64(width) / F64(yard.size * square_size))
+}

@@ -1,0 +1,11 @@
+import ./sketch { yard_of }
+
+test "each thing is drawn on its own square" {
+  picture = draw(yard_of([">~", "#K"]), 200, "")
+  expect picture.text().contains("class='dog' transform='translate(50 50)'")
+  expect picture.text().contains("class='ice' transform='translate(150 50)'")
+  expect picture.text().contains("class='rock' transform='translate(50 150)'")
+  expect picture.text().contains("class='kennel' transform='translate(150 150)'")
+}
+
+expect square_name(Square { column: 2, row: 3 }) == "C4"
