@@ -1,0 +1,57 @@
+// Draws a walk, as an overlay for its yard. Each step is one arrow, which is dotted if it slides.
+import markup
+import ./art
+import ./walk { Step, Walk }
+import ./yard_picture { facing, on_square, square_size }
+
+// Draws a line eastward from `tail` to `tip`.
+fn shaft(tail: Int, tip: Int, is_slide: Bool, color: Str) -> Html {
+  dashes = if is_slide { "1 15" } else { "none" }
+  """
+    <path d="M{tail} 0H{tip}" stroke="#fff" stroke-width="16"/>
+    <path d="M{tail} 0H{tip}" stroke="{color}" stroke-width="9" stroke-linecap="round"
+      stroke-dasharray="{dashes}"/>
+    """
+}
+
+fn arrowhead(tip: Int, color: Str) -> Html { "<path d='M{tip} 0l-28-15v30Z' fill='{color}'/>" }
+
+// Puts the number of the step's card on `shape`, `distance` units along the step.
+fn card_number(step: Step, distance: Int, shape: Html) -> Html {
+  number = art.bold(0, 9, 26, "{step.at + 1}", :middle)
+  art.placed(step.heading.across * distance, step.heading.down * distance, "{shape}{number}")
+}
+
+const burst: Html = """
+  <path d="M0-40L9-23L27-30L23-11L41-3L25 8L32 27L12 24L3 41L-8 24L-27 31L-24 11L-41 3L-24-8L-31-27L-11-23Z"
+    fill="#ffd83d" stroke="#22303c" stroke-width="3" stroke-linejoin="round"/>
+  """
+
+// The line stops at the edge of the square that the dog hit.
+fn crash(step: Step, tail: Int, color: Str) -> Html {
+  edge = step.length * square_size - square_size / 2
+  line = facing(step.heading, shaft(tail, edge, step.length > 1, color))
+  on_square(step.from, "crash", "{line}{card_number(step, edge, burst)}")
+}
+
+// With `is_numbered`, the first step of each card that's played carries the card's number.
+pub fn draw(walked: Walk, color: Str, is_numbered: Bool = true) -> Html {
+  disc: Html = "<circle r='18' fill='#fff' stroke='{color}' stroke-width='4'/>"
+  var parts = List<Html>()
+  for index, step in walked.steps {
+    is_last = index == walked.steps.size - 1
+    tail = if index == 0 { 40 } else { 0 }  // The track leaves the dog's face clear.
+    if is_last and walked.crashed {
+      parts.push(crash(step, tail, color))
+      continue
+    }
+
+    tip = step.length * square_size - if is_last { 14 } else { 3 }
+    arrow: Html = "{shaft(tail, tip - 26, step.length > 1, color)}{arrowhead(tip, color)}"
+    starts_card = index == 0 or walked.steps[index - 1].play != step.play
+    number: Html = if is_numbered and starts_card { card_number(step, 40, disc) } else { "" }
+    parts.push(on_square(step.from, "step", "{facing(step.heading, arrow)}{number}"))
+  }
+
+  "{parts}"
+}
