@@ -1,0 +1,107 @@
+// Lays out the printed pages, which are 840 units wide and 1116 tall.
+import markup
+import ./art { bold, label, placed }
+import ./card_picture
+import ./puzzle { Puzzle }
+import ./track_picture
+import ./walk
+import ./yard { Square, Yard }
+import ./yard_picture
+
+const left = 44
+const middle = 420
+const right = 796
+
+// These name every card of the deck, since a repair is the only one only among those.
+const rules: List<(Text, List<Text>)> = [
+  ("STEP", ["Take 1, 2 or 3 steps forward. A step goes to the next square."]),
+  ("TURN", ["Stay on the square, and make a quarter turn to the dog’s own left or right."]),
+  (
+    "REPEAT",
+    [
+      "The next 2, 3 or 4 cards make a loop. Play the loop 2, 3 or 4 times in all, then go on.",
+      "A loop can’t hold another REPEAT, or reach past the last card.",
+    ],
+  ),
+  ("Ice", walk.sliding_rule),
+  ("Crash", ["Stepping or sliding into a rock or the fence is a crash. The walk has failed."]),
+  ("Kennel", ["The dog must be on the kennel after the last card. Passing it isn’t enough."]),
+]
+
+fn rules_box() -> Html {
+  var parts = List<Html>(), y = 906
+  for (title, lines) in rules {
+    parts.push(bold(left + 18, y, 15, title))
+    for line in lines {
+      parts.push(label(left + 104, y, 15, line))
+      y += 19
+    }
+
+    y += 4
+  }
+
+  """
+    <rect x="{left}" y="882" width="{right - left}" height="192" rx="12" fill="none"
+      stroke="#8a96a0" stroke-width="1.5"/>
+    {parts}
+    """
+}
+
+// The page fits inside a browser's usual margins, on both A4 and US Letter.
+fn page(title: Str, made: Puzzle, seed: u64, body: [Html]) -> Text {
+  svg: Html = """
+    <svg xmlns="http://www.w3.org/2000/svg" width="189mm" height="251mm" viewBox="0 0 840 1116"
+      font-family="Arial, Helvetica, sans-serif" fill="{art.ink}">
+    <rect width="840" height="1116" fill="#fff"/>
+    {bold(left, 72, 32, title)}{label(right, 70, 14, "{made.grade.name}, seed {seed}", :end)}
+    {body}{rules_box()}</svg>
+
+    """
+  svg.xml()
+}
+
+// The example is walked by the same code as the puzzle, so it can't show a different rule.
+fn sliding_example() -> Html {
+  strip = List.filled_by(4, column => Square { column, row: 0 })
+  yard = Yard { size: 4, start: strip[0], heading: :east, kennel: strip[3], ice: strip[1..3] }
+  slide = walk.run(yard, [:step(1)]) else panic("a step can be played")
+  tiles = strip.map(square => yard_picture.tile(yard, square))
+  "{tiles}{yard_picture.dog(yard)}{track_picture.draw(slide, art.ink, is_numbered: false)}"
+}
+
+fn legend() -> Html {
+  parts: List<Html> = [
+    placed(26, 26, "{art.pointer}{art.dog}", 0.6),
+    bold(72, 14, 16, "Robot dog"),
+    label(72, 33, 14, "It faces the way"),
+    label(72, 50, 14, "its arrow points."),
+    placed(26, 106, art.kennel, 0.56),
+    bold(72, 112, 16, "Kennel"),
+    placed(26, 186, art.rock, 0.56),
+    bold(72, 192, 16, "Rock"),
+    placed(26, 266, art.ice, 0.5),
+    bold(72, 272, 16, "Ice"),
+    bold(0, 366, 16, "How to slide"),
+    placed(0, 380, sliding_example(), 0.46),
+    label(0, 448, 14, "All of this is just one step!"),
+  ]
+  "{parts}"
+}
+
+fn blank(from: Int, to: Int, y: Int) -> Html { "<path d='M{from} {y}H{to}' stroke='{art.ink}'/>" }
+
+pub fn puzzle_sheet(made: Puzzle, seed: u64) -> Text {
+  page("Fix the Robot Dog’s Route", made, seed, [
+    label(left, 102, 17, "One card is wrong, so the dog can’t get home."),
+    label(left, 124, 17, "Swap it for any other card, so that the dog ends at its kennel."),
+    label(570, 124, 15, "Name"),
+    blank(618, right, 126),
+    placed(74, 180, yard_picture.draw(made.yard, 490, "")),
+    placed(610, 190, legend()),
+    placed(middle, 716, card_picture.draw(made.printed)),
+    bold(left, 860, 17, "Card number"),
+    blank(166, 226, 862),
+    bold(238, 860, 17, "should be"),
+    blank(334, right, 862),
+  ])
+}
