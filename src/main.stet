@@ -11,13 +11,18 @@ const fresh_seeds = 1_000_000
 data Options {
   grade: Grade = :easy,  // how hard the puzzle is
   seed: u64?,            // which puzzle to make; without it, a random one
-}
+  key: Bool,             // print the answer key in place of the puzzle
+} where not key or seed is not none, "--key needs the --seed that's printed on the puzzle"
 
-Options is cli.Cli { grade as "-g --grade", seed as "-s --seed" }
+Options is cli.Cli {
+  grade as "-g --grade", seed as "-s --seed", key as "-k --key"
+}
 
 fn run(options: Options) {
   seed = options.seed else u64(Random.below(fresh_seeds))
-  io.write_stdout(sheets.puzzle_sheet(maker.make(options.grade, seed), seed))
+  made = maker.make(options.grade, seed)
+  sheet = if options.key { sheets.key_sheet(made, seed) } else { sheets.puzzle_sheet(made, seed) }
+  io.write_stdout(sheet)
 }
 
 fn main() -> u8 {

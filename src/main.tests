@@ -13,9 +13,17 @@ test "a sheet names the grade and the seed that make it again" with scenarios {
 }
 
 test "a wrong option is refused, and nothing is printed" with scenarios {
-  arguments = each("--grade expert", "--seed=-1", "--seed 18446744073709551616", "stray")
+  arguments = each("--grade expert", "--seed=-1", "--seed 18446744073709551616", "stray", "--key")
   with_tool(() => {
     result = run_command(arguments)
     expect result.exit_code == 2 and result.stdout == "" and result.stderr != ""
+  })
+}
+
+test "--key prints the key to the puzzle with that grade and seed" with scenarios {
+  made = maker.make(:medium, 7)
+  with_tool(() => {
+    expect run_command("-g medium -s 7").stdout == sheets.puzzle_sheet(made, 7)
+    expect run_command("-g medium -s 7 --key").stdout == sheets.key_sheet(made, 7)
   })
 }

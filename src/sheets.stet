@@ -4,7 +4,7 @@ import ./art { bold, label, placed }
 import ./card_picture
 import ./puzzle { Puzzle }
 import ./track_picture
-import ./walk
+import ./walk { Walk }
 import ./yard { Square, Yard }
 import ./yard_picture
 
@@ -103,5 +103,45 @@ pub fn puzzle_sheet(made: Puzzle, seed: u64) -> Text {
     blank(166, 226, 862),
     bold(238, 860, 17, "should be"),
     blank(334, right, 862),
+  ])
+}
+
+// Says how a walk ends.
+fn outcome(yard: Yard, walked: Walk) -> Text {
+  stop = yard_picture.square_name(walked.stop)
+  if not walked.crashed {
+    if walked.stop == yard.kennel { return "The dog ends at its kennel, on {stop}." }
+    return "The cards run out with the dog on {stop}."
+  }
+
+  last = walked.steps.last() else panic("only a step can crash")
+  hit = if yard.ground(last.target()) == :fence {
+    "the fence by {stop}"
+  } else {
+    "the rock on {yard_picture.square_name(last.target())}"
+  }
+
+  "On card {last.at + 1}, the dog hits {hit}."
+}
+
+fn walk_panel(title: Str, yard: Yard, walked: Walk, color: Str) -> Html {
+  width = 334
+  picture = yard_picture.draw(yard, width, track_picture.draw(walked, color))
+  """
+    <g fill="{color}">{bold(width / 2, -38, 18, title, :middle)}</g>
+    {picture}{label(width / 2, width + 34, 15, outcome(yard, walked), :middle)}
+    """
+}
+
+pub fn key_sheet(made: Puzzle, seed: u64) -> Text {
+  at = made.repair.at
+  page("Answer Key", made, seed, [
+    bold(left, 106, 20, "Card {at + 1} should be {card_picture.name(made.repair.card)}."),
+    label(middle, 138, 15, "As printed", :middle),
+    placed(middle, 168, card_picture.draw(made.printed, at, art.red)),
+    label(middle, 294, 15, "Corrected", :middle),
+    placed(middle, 324, card_picture.draw(made.corrected(), at, art.green)),
+    placed(66, 500, walk_panel("The failed walk", made.yard, made.failed_walk(), art.red)),
+    placed(454, 500, walk_panel("The corrected walk", made.yard, made.corrected_walk(), art.green)),
   ])
 }

@@ -1,0 +1,23 @@
+import ./cards { Card }
+import ./sketch { yard_of }
+
+fn outcome_of(program: [Card]) -> Text? {
+  yard = yard_of([">~.", "#..", "..K"])
+  outcome(yard, try walk.run(yard, program))
+}
+
+test "the key says how a walk ends" {
+  expect outcome_of([:step(1)]) == "The cards run out with the dog on C1."
+  expect outcome_of([:step(2)]) == "On card 1, the dog hits the fence by C1."
+  expect outcome_of([:turn(:right), :step(2)]) == "On card 2, the dog hits the rock on A2."
+  expect outcome_of([:step(1), :turn(:right), :step(2)]) == "The dog ends at its kennel, on C3."
+}
+
+test "both sheets print the sliding rule, and only the key has the answer" {
+  made = Puzzle.of(:easy, yard_of([">~.", "...", "..K"]), [:step(1), :turn(:left), :step(2)])
+    else panic("this is a puzzle")
+  (sheet, key) = (puzzle_sheet(made, 0), key_sheet(made, 0))
+  expect walk.sliding_rule.all(line => sheet.contains(line) and key.contains(line))
+  expect key.contains("Card 2 should be TURN RIGHT.")
+  expect not sheet.contains("RIGHT") and not sheet.contains(art.red)
+}
