@@ -8,6 +8,7 @@ pub const green = "#17703a"
 
 pub const dog: Html = """
   <g stroke="#22303c" stroke-width="3" stroke-linejoin="round" stroke-linecap="round">
+  <path d="M12-25l9-12"/><circle cx="23" cy="-39" r="4" fill="#d9503f" stroke-width="2"/>
   <rect x="-23" y="-25" width="46" height="44" rx="10" fill="#dfe5ea"/>
   <path d="M-17-26Q-35-26-34 5Q-28 12-22 3ZM17-26Q35-26 34 5Q28 12 22 3Z" fill="#f29a2e"/>
   <rect x="-16" y="-15" width="32" height="14" rx="7" fill="#22303c"/>

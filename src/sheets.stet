@@ -137,6 +137,8 @@ pub fn key_sheet(made: Puzzle, seed: u64) -> Text {
   at = made.repair.at
   page("Answer Key", made, seed, [
     bold(left, 106, 20, "Card {at + 1} should be {card_picture.name(made.repair.card)}."),
+    label(right, 94, 13, "Each arrow is one step, and dots show a slide.", :end),
+    label(right, 111, 13, "The numbers on a walk are card numbers.", :end),
     label(middle, 138, 15, "As printed", :middle),
     placed(middle, 168, card_picture.draw(made.printed, at, art.red)),
     label(middle, 294, 15, "Corrected", :middle),

@@ -14,7 +14,9 @@ fn shaft(tail: Int, tip: Int, is_slide: Bool, color: Str) -> Html {
     """
 }
 
-fn arrowhead(tip: Int, color: Str) -> Html { "<path d='M{tip} 0l-28-15v30Z' fill='{color}'/>" }
+fn arrowhead(tip: Int, color: Str) -> Html {
+  "<path d='M{tip} 0l-28-15v30Z' fill='{color}' stroke='#fff' stroke-width='5' paint-order='stroke'/>"
+}
 
 // Puts the number of the step's card on `shape`, `distance` units along the step.
 fn card_number(step: Step, distance: Int, shape: Html) -> Html {
@@ -34,10 +36,16 @@ fn crash(step: Step, tail: Int, color: Str) -> Html {
   on_square(step.from, "crash", "{line}{card_number(step, edge, burst)}")
 }
 
-// With `is_numbered`, the first step of each card that's played carries the card's number.
+// A ring marks where the cards run out. With `is_numbered`, the first step of each card that's
+// played carries the card's number.
 pub fn draw(walked: Walk, color: Str, is_numbered: Bool = true) -> Html {
   disc: Html = "<circle r='18' fill='#fff' stroke='{color}' stroke-width='4'/>"
   var parts = List<Html>()
+  if not walked.crashed {
+    ring: Html = "<circle r='45' fill='none' stroke='{color}' stroke-width='4'/>"
+    parts.push(on_square(walked.stop, "stop", ring))
+  }
+
   for index, step in walked.steps {
     is_last = index == walked.steps.size - 1
     tail = if index == 0 { 40 } else { 0 }  // The track leaves the dog's face clear.
@@ -46,7 +54,7 @@ pub fn draw(walked: Walk, color: Str, is_numbered: Bool = true) -> Html {
       continue
     }
 
-    tip = step.length * square_size - if is_last { 14 } else { 3 }
+    tip = step.length * square_size - 3
     arrow: Html = "{shaft(tail, tip - 26, step.length > 1, color)}{arrowhead(tip, color)}"
     starts_card = index == 0 or walked.steps[index - 1].play != step.play
     number: Html = if is_numbered and starts_card { card_number(step, 40, disc) } else { "" }

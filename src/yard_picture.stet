@@ -51,7 +51,7 @@ fn fence(size: Int) -> Html {
     <rect x="-8" y="-8" width="{side}" height="{side}" fill="none" stroke="#9a6b3f" stroke-width="12"/>
     """)
   for post in 0..=size {
-    along = post * side / size - 8
+    along = if post == 0 { -8 } else if post == size { side - 8 } else { post * square_size }
     for (x, y) in [(along, -8), (along, side - 8), (-8, along), (side - 8, along)] {
       parts.push("<circle cx='{x}' cy='{y}' r='10' fill='#6b4526'/>")
     }
