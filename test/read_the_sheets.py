@@ -1,0 +1,131 @@
+#!/usr/bin/env python3
+"""Solves the built program's puzzles from their SVG alone, and checks each key.
+
+The dog here is written from the rules on the sheet, and shares no code with the program.
+"""
+import os
+import re
+import subprocess
+import sys
+import xml.etree.ElementTree as xml
+
+SEEDS = range(int(sys.argv[1]) if len(sys.argv) > 1 else 100)
+DECK = ["STEP 1", "STEP 2", "STEP 3", "TURN LEFT", "TURN RIGHT"] + [
+    f"REPEAT next {span} cards {times} times" for span in (2, 3, 4) for times in (2, 3, 4)
+]
+# Squares and headings are complex numbers: the column, plus the row times 1j.
+HEADINGS = {0: 1, 90: 1j, 180: -1, 270: -1j}
+
+
+def numbers(text):
+    return [int(number) for number in re.findall(r"-?\d+", text)]
+
+
+def drawn(picture, *kinds):
+    return [part for part in picture.iter() if part.get("class") in kinds]
+
+
+def square_of(part):
+    x, y = numbers(part.get("transform"))
+    return complex(x // 100, y // 100)
+
+
+def heading_of(part):
+    return HEADINGS[numbers(part[0].get("transform"))[0]]
+
+
+def read_yard(picture):
+    [dog], [kennel] = drawn(picture, "dog"), drawn(picture, "kennel")
+    ground = {square_of(tile): tile.get("class") for tile in drawn(picture, "grass", "ice", "rock")}
+    return ground, square_of(dog), heading_of(dog), square_of(kennel)
+
+
+def read_cards(picture):
+    return [" ".join(" ".join(card.itertext()).split()[1:]) for card in drawn(picture, "card")]
+
+
+def read_track(picture):
+    """Lists each arrow as the square it leaves, the one it reaches, and whether it crashes."""
+    track = []
+    for arrow in drawn(picture, "step", "crash"):
+        tip = numbers(arrow[0][0].get("d"))[-1]
+        reached = square_of(arrow) + heading_of(arrow) * ((tip + 50) // 100)
+        track.append((square_of(arrow), reached, arrow.get("class") == "crash"))
+    return track
+
+
+def written_out(cards):
+    if not cards:
+        return []
+    if cards[0].startswith("REPEAT"):
+        span, times = numbers(cards[0])
+        loop = cards[1 : 1 + span]
+        if len(loop) < span or any(card.startswith("REPEAT") for card in loop):
+            return None
+        first, rest = loop * times, written_out(cards[1 + span :])
+    else:
+        first, rest = cards[:1], written_out(cards[1:])
+    return None if rest is None else first + rest
+
+
+def play(yard, cards):
+    """Returns how the walk ends, and its track."""
+    ground, dog, heading, kennel = yard
+    plays = written_out(cards)
+    if plays is None:
+        return "unplayable", []
+    track, moves = [], 0
+    for card in plays:
+        if card.startswith("TURN"):
+            heading *= 1j if card == "TURN RIGHT" else -1j
+            continue
+        moves += 1
+        for _ in range(numbers(card)[0]):
+            before, dog = dog, dog + heading
+            while ground.get(dog) == "ice":
+                dog += heading
+            crashed = ground.get(dog) != "grass"
+            track.append((before, dog, crashed))
+            if crashed:
+                return ("first move crash" if moves == 1 else "crash"), track
+    return ("home" if dog == kennel else "lost"), track
+
+
+def sheet(*arguments):
+    return xml.fromstring(subprocess.check_output([os.environ["PROGRAM"], *arguments]))
+
+
+def check(grade, seed):
+    puzzle = sheet("--grade", grade, "--seed", str(seed))
+    [yard] = map(read_yard, drawn(puzzle, "yard"))
+    [printed] = map(read_cards, drawn(puzzle, "program"))
+    assert set(printed) <= set(DECK)
+    assert {card.split()[0] for card in printed} == {"STEP", "TURN", "REPEAT"}
+    assert read_track(drawn(puzzle, "yard")[0]) == []
+
+    ending, failed_track = play(yard, printed)
+    assert ending in ("crash", "lost") or (ending, grade) == ("first move crash", "easy"), ending
+
+    swaps = [
+        (at, printed[:at] + [card] + printed[at + 1 :])
+        for at in range(len(printed))
+        for card in DECK
+    ]
+    [(at, corrected)] = [swap for swap in swaps if play(yard, swap[1])[0] == "home"]
+    corrected_track = play(yard, corrected)[1]
+    assert any(abs(reached - left) > 1 for left, reached, _ in corrected_track), "no slide"
+
+    key = sheet("--grade", grade, "--seed", str(seed), "--key")
+    assert f"Card {at + 1} should be {corrected[at]}." in key.itertext()
+    assert list(map(read_cards, drawn(key, "program"))) == [printed, corrected]
+    assert list(map(read_yard, drawn(key, "yard"))) == [yard, yard]
+    assert list(map(read_track, drawn(key, "yard"))) == [failed_track, corrected_track]
+
+
+for grade in ("easy", "medium", "hard"):
+    for seed in SEEDS:
+        try:
+            check(grade, seed)
+        except Exception:
+            print(f"in the {grade} puzzle with seed {seed}:", file=sys.stderr)
+            raise
