@@ -19,8 +19,10 @@ pub const dog: Html = """
   </g>
   """
 
-// Goes beside the dog, and points east.
-pub const pointer: Html = "<path d='M38-15L57 0L38 15Z' fill='#22303c'/>"
+// Goes beside the dog, and points east. Its outline keeps it clear against the fence.
+pub const pointer: Html = """
+  <path d="M38-15L57 0L38 15Z" fill="#22303c" stroke="#fff" stroke-width="5" paint-order="stroke"/>
+  """
 
 pub const kennel: Html = """
   <g stroke="#22303c" stroke-width="3" stroke-linejoin="round">

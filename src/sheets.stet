@@ -12,7 +12,7 @@ const left = 44
 const middle = 420
 const right = 796
 
-// These name every card of the deck, since a repair is the only one only among those.
+// These have to allow just the deck's cards, since any other card might be a second repair.
 const rules: List<(Text, List<Text>)> = [
   ("STEP", ["Take 1, 2 or 3 steps forward. A step goes to the next square."]),
   ("TURN", ["Stay on the square, and make a quarter turn to the dog’s own left or right."]),
@@ -93,7 +93,7 @@ fn blank(from: Int, to: Int, y: Int) -> Html { "<path d='M{from} {y}H{to}' strok
 pub fn puzzle_sheet(made: Puzzle, seed: u64) -> Text {
   page("Fix the Robot Dog’s Route", made, seed, [
     label(left, 102, 17, "One card is wrong, so the dog can’t get home."),
-    label(left, 124, 17, "Swap it for any other card, so that the dog ends at its kennel."),
+    label(left, 124, 17, "Replace it with a new card, so the dog ends at its kennel."),
     label(570, 124, 15, "Name"),
     blank(618, right, 126),
     placed(74, 180, yard_picture.draw(made.yard, 490, "")),
@@ -102,7 +102,8 @@ pub fn puzzle_sheet(made: Puzzle, seed: u64) -> Text {
     bold(left, 860, 17, "Card number"),
     blank(166, 226, 862),
     bold(238, 860, 17, "should be"),
-    blank(334, right, 862),
+    blank(334, 600, 862),
+    label(right, 860, 13, "It can be a different kind of card.", :end),
   ])
 }
 
