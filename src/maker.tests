@@ -26,3 +26,13 @@ test "some easy puzzles crash on the first move, and no others do" {
   puzzles = List.filled_by(100, seed => make(grade, u64(seed)))
   expect puzzles.any(made => made.failed_walk().crashes_on_first_move()) == (grade == :easy)
 }
+
+// If this has to change, the keys to sheets that are already printed can't be made again.
+test "a seed keeps its puzzle" {
+  easy = make(:easy, 1)
+  expect easy.printed == [:step(2), :repeat(2, 2), :step(3), :turn(:left), :step(3)]
+  expect easy.repair == Swap { at: 0, card: :turn(:right) }
+  expect easy.yard.obstacles.map(rock => (rock.column, rock.row)) == [(1, 0), (1, 5), (2, 3)]
+  expect make(:medium, 7).repair == Swap { at: 4, card: :step(1) }
+  expect make(:hard, 2).repair == Swap { at: 4, card: :repeat(3, 3) }
+}
