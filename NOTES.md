@@ -11,8 +11,19 @@
 
 ## Rules that must always hold
 1. The cards as printed never get the dog to the kennel.
-2. Exactly one swap of one card gets the dog to the kennel, and it's the one that the key gives.
+2. Exactly one replacement of one card gets the dog to the kennel, and the key gives it.
 3. The dog slides as the printed rule says, in the puzzle and in both of the key's walks.
 4. Only an easy puzzle can crash on the very first move.
 5. The corrected walk slides on ice, and never goes through an obstacle or the fence.
 6. A grade and a seed always give the same puzzle, so a key that's printed later fits its sheet.
+
+## Other rules
+- A replacement is any of the 14 cards that the sheet's rules allow, of the same kind or another.
+- A repeat that holds another, or reaches past the last card, can't be played and is no repair. The
+  printed cards can always be played.
+- The dog has to be on the kennel after the last card. The failed walk never touches the kennel, the
+  corrected one touches it only at its end, and no other replacement crashes while on it.
+- Neither walk goes between the same two squares twice, though it may cross itself.
+- Neither row of cards plays two turns or three step cards in a row, or ends on a turn, so the wrong
+  card can't be spotted without following the dog.
+- Some ice and rocks are only scenery, so that the yard doesn't give the route away.
