@@ -32,11 +32,7 @@ pub fn all_swaps(places: Size) -> List<Swap> {
   claim every change: Swap { result.has(change) == (change.at < places) }
 
   var swaps = List<Swap>()
-  for at in 0..places {
-    invariant every change: Swap { swaps.has(change) == (change.at < at) }
-
-    swaps.append(deck.map(card => Swap { at, card }))
-  }
+  for at in 0..places { swaps.append(deck.map(card => Swap { at, card })) }
 
   swaps
 }
