@@ -29,6 +29,7 @@ replacement works and no other does, and only an easy puzzle crashes on its firs
 that no puzzle skips this check, and that it covers every possible card in every place.
 
 **Only tested:** that the cards are played in the right order, with the right turns and numbers of
-steps; what counts as the first move; that the maker finds a puzzle of the grade's size, and the same
-one for a seed; and the pictures. test/read_the_sheets.py reads 300 puzzles back from their SVG,
-solves them with a dog of its own, and compares each key's answer and arrows with what it finds.
+steps; finding the square ahead and what's on it; what counts as getting home, and as the first
+move; that the maker finds a puzzle of the grade's size, and the same one for a seed; and the
+pictures. test/read_the_sheets.py reads 300 puzzles back from their SVG, solves them with a dog of
+its own, and compares each key's answer and arrows with what it finds.
