@@ -1,4 +1,4 @@
-import ./sketch { yard_of }
+import ./sketch { rows_of, yard_of }
 import ./yard { Square }
 
 test "an obstacle goes in a rival's way, and off the route" {
@@ -27,12 +27,54 @@ test "some easy puzzles crash on the first move, and no others do" {
   expect puzzles.any(made => made.failed_walk().crashes_on_first_move()) == (grade == :easy)
 }
 
-// If this has to change, the keys to sheets that are already printed can't be made again.
-test "a seed keeps its puzzle" {
-  easy = make(:easy, 1)
-  expect easy.printed == [:step(2), :repeat(2, 2), :step(3), :turn(:left), :step(3)]
-  expect easy.repair == Swap { at: 0, card: :turn(:right) }
-  expect easy.yard.obstacles.map(rock => (rock.column, rock.row)) == [(1, 0), (1, 5), (2, 3)]
-  expect make(:medium, 7).repair == Swap { at: 4, card: :step(1) }
-  expect make(:hard, 2).repair == Swap { at: 4, card: :repeat(3, 3) }
+// If these three have to change, the keys to sheets that are already printed can't be made again.
+test "an easy seed keeps its puzzle" {
+  made = make(:easy, 1)
+  expect made.printed == [:step(2), :repeat(2, 2), :step(3), :turn(:left), :step(3)]
+  expect made.repair == Swap { at: 0, card: :turn(:right) }
+  expect made.yard.obstacles.map(rock => (rock.column, rock.row)) == [(1, 0), (1, 5), (2, 3)]
+  expect rows_of(made.yard) == [
+    ".#.~~~",
+    "...~~~",
+    "K~..~.",
+    ".~#.~.",
+    "......",
+    ".#^...",
+  ]
+}
+
+test "a medium seed keeps its puzzle" {
+  made = make(:medium, 7)
+  expect made.printed
+    == [:step(3), :turn(:right), :step(1), :repeat(2, 3), :step(2), :turn(:right), :step(3)]
+  expect made.repair == Swap { at: 4, card: :step(1) }
+  expect rows_of(made.yard) == [
+    "K~.....#",
+    ".~>~~...",
+    "~~.#..~~",
+    "......~.",
+    "...~~~..",
+    ".#.~~.~#",
+    "......~~",
+    "......#.",
+  ]
+}
+
+test "a hard seed keeps its puzzle" {
+  made = make(:hard, 2)
+  expect made.printed[..4] == [:turn(:left), :repeat(4, 2), :step(3), :turn(:left)]
+  expect made.printed[4..]
+    == [:repeat(4, 3), :step(3), :turn(:left), :step(1), :turn(:left), :step(1)]
+  expect made.repair == Swap { at: 4, card: :repeat(3, 3) }
+  expect rows_of(made.yard) == [
+    "..~......",
+    "....~~.#.",
+    "#...~....",
+    "..K.~~~~.",
+    "....~~~.#",
+    ".#.~~~~..",
+    ".......~.",
+    "~~~....~.",
+    "~~..#..>#",
+  ]
 }

@@ -1,5 +1,5 @@
 // Lets a test write a yard as rows of text.
-import ./yard { Square, Yard }
+import ./yard { Heading, Square, Yard }
 
 // `>` is the dog facing east, `K` the kennel, `~` ice, `#` an obstacle and `.` grass.
 pub fn yard_of(rows: [Str]) -> Yard {
@@ -16,4 +16,28 @@ pub fn yard_of(rows: [Str]) -> Yard {
   }
 
   yard
+}
+
+table dog_mark(heading: Heading) -> Str {
+  :north => "^"
+  :east  => ">"
+  :south => "v"
+  :west  => "<"
+}
+
+fn mark(yard: Yard, square: Square) -> Text {
+  match yard.ground(square) {
+    :grass if square == yard.start => dog_mark(yard.heading)
+    :grass if square == yard.kennel => "K"
+    :grass => "."
+    :ice => "~"
+    :obstacle | :fence => "#"
+  }
+}
+
+// Writes a yard in the same marks, with `^`, `v` or `<` for a dog that faces another way.
+pub fn rows_of(yard: Yard) -> List<Text> {
+  List.filled_by(yard.size, row => {
+    List.filled_by(yard.size, column => mark(yard, Square { column, row })).join("")
+  })
 }
