@@ -20,9 +20,23 @@ pub table turned(heading: Heading, side: Side) -> Heading {
   :west  | :right => :north
 }
 
+// On the page, a right turn is a quarter turn clockwise, and a left turn undoes it.
+claim every heading: Heading {
+  turned(heading, :right).across == -heading.down and turned(heading, :right).down == heading.across
+}
+
+claim every heading: Heading { turned(turned(heading, :right), :left) == heading }
+
 pub data Square { column: Int, row: Int }
 
 pub fn Square.ahead(self, heading: Heading, distance: Int) -> Square {
+  claim match heading {
+    :north => result.column == @column and result.row == @row - distance
+    :east => result.row == @row and result.column == @column + distance
+    :south => result.column == @column and result.row == @row + distance
+    :west => result.row == @row and result.column == @column - distance
+  }
+
   Square { column: @column + heading.across * distance, row: @row + heading.down * distance }
 }
 
@@ -46,6 +60,11 @@ pub data Yard {
 }
 
 pub fn Yard.ground(self, square: Square) -> Ground {
+  claim (result == :fence)
+    == (min(square.column, square.row) < 0 or max(square.column, square.row) >= @size)
+  claim result == :fence or (result == :obstacle) == @obstacles.has(square)
+  claim result is :fence | :obstacle or (result == :ice) == @ice.has(square)
+
   if not (0 <= square.column < @size and 0 <= square.row < @size) { return :fence }
   if @obstacles.has(square) { return :obstacle }
   if @ice.has(square) { :ice } else { :grass }
