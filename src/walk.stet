@@ -1,5 +1,5 @@
 // How the dog moves. The maker, the search for repairs and the key all use this one rule.
-import ./cards { Card }
+import ./cards { Card, Play }
 import ./yard { Heading, Square, Yard, turned }
 
 // The words that both sheets print for what `step_length` does.
@@ -32,6 +32,42 @@ pub spec fn is_unbroken(yard: Yard, steps: [Step]) -> Bool {
   }
 }
 
+spec fn heading_after(first: Heading, plays: [Play]) -> Heading {
+  last = plays.last() else return first
+  before = heading_after(first, plays[..plays.size - 1])
+  if last.action is :turn(side) { turned(before, side) } else { before }
+}
+
+pub spec fn steps_in(plays: [Play]) -> Int {
+  plays.sum(play => if play.action is :step(count) { Int(count) } else { 0 })
+}
+
+// The step at `index` in a walk is one of those that its card asks for, and goes the way that the
+// turns before that card have left the dog facing.
+spec fn obeys_its_card(yard: Yard, plays: [Play], index: Int, step: Step) -> Bool {
+  step.play < plays.size
+    and step.at == plays[step.play].at
+    and step.heading == heading_after(yard.heading, plays[..step.play])
+    and steps_in(plays[..step.play]) <= index < steps_in(plays[..step.play + 1])
+}
+
+// A walk crashes just when its last step meets a rock or the fence, and then stops a square short.
+spec fn ends_with_last_step(yard: Yard, walk: Walk) -> Bool {
+  last = walk.steps.last() else return not walk.crashed and walk.stop == yard.start
+  walk.crashed == (yard.ground(last.target()) != :grass)
+    and walk.stop
+      == if walk.crashed { last.from.ahead(last.heading, last.length - 1) } else { last.target() }
+}
+
+// All that the printed rules say about a walk.
+pub spec fn follows_rules(yard: Yard, plays: [Play], walk: Walk) -> Bool {
+  (every index, step in walk.steps { obeys_its_card(yard, plays, index, step) })
+    and (walk.crashed or walk.steps.size == steps_in(plays))
+    and (every step in walk.steps { follows_sliding_rule(yard, step) })
+    and is_unbroken(yard, walk.steps)
+    and ends_with_last_step(yard, walk)
+}
+
 pub fn step_length(yard: Yard, from: Square, heading: Heading) -> Int {
   claim result >= 1 and yard.ground(from.ahead(heading, result)) != :ice
   claim every passed in 1..result { yard.ground(from.ahead(heading, passed)) == :ice }
@@ -43,27 +79,24 @@ pub fn step_length(yard: Yard, from: Square, heading: Heading) -> Int {
 
 // Plays the cards until they run out or the dog crashes. Returns none if they can't be played.
 pub fn run(yard: Yard, program: [Card]) -> Walk? {
-  claim (result is none) == (cards.unroll(program) is none)
+  claim (result is not none) == cards.is_playable(program)
   claim if result is some(walk) {
-    every step in walk.steps { follows_sliding_rule(yard, step) }
-  }
-
-  claim if result is some(walk) { is_unbroken(yard, walk.steps) }
-  claim if result is some(walk) {
-    if walk.steps.last() is some(last) {
-      walk.crashed == (yard.ground(last.target()) != :grass)
-        and (walk.crashed or walk.stop == last.target())
-    } else {
-      not walk.crashed and walk.stop == yard.start
-    }
+    cards.unroll(program) is some(plays) and follows_rules(yard, plays, walk)
   }
 
   plays = try cards.unroll(program)
   var steps = List<Step>(), square = yard.start, heading = yard.heading
   for index, play in plays {
+    invariant heading == heading_after(yard.heading, plays[..index])
+    invariant steps.size == steps_in(plays[..index])
+    invariant every i, step in steps { obeys_its_card(yard, plays, i, step) }
+
     match play.action {
       :turn(side) => heading = turned(heading, side)
-      :step(count) => for _ in 0..count {
+      :step(count) => for taken in 0..count {
+        invariant steps.size == steps_in(plays[..index]) + taken
+        invariant every i, earlier in steps { obeys_its_card(yard, plays, i, earlier) }
+
         length = step_length(yard, square, heading)
         step = Step { play: index, at: play.at, from: square, heading, length }
         steps.push(step)
