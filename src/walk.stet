@@ -68,6 +68,30 @@ pub spec fn follows_rules(yard: Yard, plays: [Play], walk: Walk) -> Bool {
     and ends_with_last_step(yard, walk)
 }
 
+// The rules leave nothing open, so there's just one way to follow them.
+pub proof fn rules_allow_one_walk(yard: Yard, plays: [Play], a: Walk, b: Walk) {
+  require follows_rules(yard, plays, a), follows_rules(yard, plays, b)
+  claim a == b
+
+  prove every i in 0..min(a.steps.size, b.steps.size) { a.steps[i] == b.steps[i] } by {
+    rules_allow_one_step(yard, plays, a, b, i)
+  }
+
+  prove a.steps.size == b.steps.size
+}
+
+proof fn rules_allow_one_step(yard: Yard, plays: [Play], a: Walk, b: Walk, index: Int) {
+  require follows_rules(yard, plays, a), follows_rules(yard, plays, b)
+  require 0 <= index < min(a.steps.size, b.steps.size)
+  decreases index
+  claim a.steps[index] == b.steps[index]
+
+  if index > 0 { rules_allow_one_step(yard, plays, a, b, index - 1) }
+  prove a.steps[index].from == b.steps[index].from
+  prove a.steps[index].play == b.steps[index].play
+  prove a.steps[index].length == b.steps[index].length
+}
+
 pub fn step_length(yard: Yard, from: Square, heading: Heading) -> Int {
   claim result >= 1 and yard.ground(from.ahead(heading, result)) != :ice
   claim every passed in 1..result { yard.ground(from.ahead(heading, passed)) == :ice }
@@ -114,6 +138,19 @@ pub fn run(yard: Yard, program: [Card]) -> Walk? {
 
 // The dog has to be on the kennel's square after the last card. Passing over it isn't enough.
 pub fn gets_home(yard: Yard, program: [Card]) -> Bool {
+  claim if result { cards.is_playable(program) }
+
+  // Anyone who follows the rules gets the same answer.
+  claim every theirs: Walk {
+    if cards.unroll(program) is some(plays) and follows_rules(yard, plays, theirs) {
+      result == (not theirs.crashed and theirs.stop == yard.kennel)
+    }
+  } by {
+    if cards.unroll(program) is some(plays) and run(yard, program) is some(ours) {
+      rules_allow_one_walk(yard, plays, ours, theirs)
+    }
+  }
+
   run(yard, program) is some(walk) and not walk.crashed and walk.stop == yard.kennel
 }
 
