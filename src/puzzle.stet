@@ -22,6 +22,11 @@ pub type Puzzle {
   // The printed program can be played, and only an easy one crashes on its first move.
   claim walk.run(@yard, @printed) is some(failed)
     and (@grade == :easy or not failed.crashes_on_first_move())
+  // In any other, each step of the first step card lands on grass.
+  claim @grade == :easy
+    or (cards.unroll(@printed) is some(plays)
+      and walk.run(@yard, @printed) is some(failed)
+      and walk.survives_first_move(@yard, plays, failed))
 
 pub fn is_repair(yard: Yard, program: [Card], change: Swap) -> Bool {
   gets_home(yard, swapped(program, change))
@@ -52,6 +57,7 @@ pub fn Puzzle.corrected(self) -> List<Card> { swapped(@printed, @repair) }
 
 pub fn Puzzle.failed_walk(self) -> Walk {
   claim result.crashed or result.stop != @yard.kennel
+  claim cards.unroll(@printed) is some(plays) and walk.follows_rules(@yard, plays, result)
   claim every step in result.steps { walk.follows_sliding_rule(@yard, step) }
 
   walk.run(@yard, @printed) else panic("a puzzle's cards can be played")
@@ -59,6 +65,8 @@ pub fn Puzzle.failed_walk(self) -> Walk {
 
 pub fn Puzzle.corrected_walk(self) -> Walk {
   claim not result.crashed and result.stop == @yard.kennel
+  claim cards.unroll(swapped(@printed, @repair)) is some(plays)
+    and walk.follows_rules(@yard, plays, result)
   claim every step in result.steps { walk.follows_sliding_rule(@yard, step) }
 
   // The key never shows the dog getting home through an obstacle or the fence.

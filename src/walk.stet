@@ -155,7 +155,44 @@ pub fn gets_home(yard: Yard, program: [Card]) -> Bool {
 }
 
 // The first move is all of the first step card that's played.
+pub spec fn steps_in_first_move(plays: [Play]) -> Int {
+  first = plays.find_where(play => play.action is :step(_)) else return 0
+  if plays[first].action is :step(count) { count } else { 0 }
+}
+
+// Each step of the first move is taken, and lands on grass.
+pub spec fn survives_first_move(yard: Yard, plays: [Play], walk: Walk) -> Bool {
+  every i in 0..steps_in_first_move(plays) {
+    walk.steps.get(i) is some(step) and yard.ground(step.target()) == :grass
+  }
+}
+
+proof fn first_move_is_one_play(yard: Yard, plays: [Play], walk: Walk, index: Int) {
+  require follows_rules(yard, plays, walk), 0 <= index < walk.steps.size
+  claim (walk.steps[index].play == walk.steps[0].play) == (index < steps_in_first_move(plays))
+
+  if plays.find_where(play => play.action is :step(_)) is some(first) {
+    prove steps_in(plays[..first]) == 0
+    prove steps_in(plays[..first + 1]) == steps_in_first_move(plays)
+    prove walk.steps[0].play == first
+  }
+}
+
 pub fn Walk.crashes_on_first_move(self) -> Bool {
+  claim every yard: Yard, plays: List<Play> {
+    if follows_rules(yard, plays, self) { result == not survives_first_move(yard, plays, self) }
+  } by {
+    if follows_rules(yard, plays, self) {
+      prove every i in 0..@steps.size {
+        (@steps[i].play == @steps[0].play) == (i < steps_in_first_move(plays))
+      } by {
+        first_move_is_one_play(yard, plays, self, i)
+      }
+
+      prove result == (@crashed and @steps.size <= steps_in_first_move(plays))
+    }
+  }
+
   @crashed and @steps.all(step => step.play == @steps[0].play)
 }
 
