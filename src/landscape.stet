@@ -93,6 +93,8 @@ fn scatter_obstacles(edit yard: Yard, route: Walk, edit rng: Rng) {
 
 // Returns a yard in which the program gets the dog home, or none if this try gave a poor route.
 pub fn build_yard(grade: Grade, program: [Card], edit rng: Rng) -> Yard? {
+  claim if result is some(built) { built.size == grade.yard_size }
+
   heading = Heading.all[rng.below(Heading.all.size)]
   trail = try blaze_trail(program, heading, edit rng)
   var yard = try fence_in(trail, heading, grade.yard_size, edit rng)

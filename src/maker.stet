@@ -45,17 +45,32 @@ fn fails_plainly(made: Puzzle) -> Bool {
 }
 
 fn spoil(grade: Grade, take yard: Yard, program: [Card], edit rng: Rng) -> Puzzle? {
+  claim if result is some(made) {
+    made.grade == grade
+      and made.yard.size == (old yard).size
+      and made.printed.size == program.size
+      and made.corrected_walk().slides() >= grade.min_slides
+  }
+
   fault = try rng.choice(programs.faults(grade, program))
   printed = swapped(program, fault)
   repair = Swap { at: fault.at, card: program[fault.at] }
   if not block_rivals(edit yard, printed, repair, edit rng) { return none }
 
   made = try Puzzle.of(grade, yard, printed)
+
+  // The route's slides were counted before the scenery and the obstacles went in.
+  if made.corrected_walk().slides() < grade.min_slides { return none }
   if fails_plainly(made) { made } else { none }
 }
 
 pub fn make(grade: Grade, seed: u64) -> Puzzle uses nothing {
   claim result.grade == grade
+  claim result.yard.size == grade.yard_size and result.printed.size == grade.cards
+  claim result.corrected_walk().slides() >= grade.min_slides
+
+  // Whatever the table of grades asks for, the way home has a slide.
+  claim any step in result.corrected_walk().steps { step.length > 1 }
 
   var rng = random.stream(seed, Int(grade))
   loop {

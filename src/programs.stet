@@ -39,6 +39,8 @@ fn card_after(previous: Card?, edit rng: Rng) -> Card {
 }
 
 pub fn invent(grade: Grade, edit rng: Rng) -> List<Card> {
+  claim result.size == grade.cards
+
   loop {
     var program = List<Card>()
     for _ in 0..grade.cards - grade.repeats { program.push(card_after(program.last(), edit rng)) }

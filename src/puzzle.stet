@@ -44,6 +44,10 @@ pub fn all_swaps(places: Size) -> List<Swap> {
 
 // Returns none unless these keep all of a Puzzle's rules.
 pub fn Puzzle.of(grade: Grade, yard: Yard, printed: [Card]) -> Puzzle? {
+  claim if result is some(made) {
+    made.grade == grade and made.yard == yard and made.printed == printed
+  }
+
   failed = try walk.run(yard, printed)
   if gets_home(yard, printed) { return none }
   if grade != :easy and failed.crashes_on_first_move() { return none }

@@ -196,7 +196,11 @@ pub fn Walk.crashes_on_first_move(self) -> Bool {
   @crashed and @steps.all(step => step.play == @steps[0].play)
 }
 
-pub fn Walk.slides(self) -> Int { @steps.count(step => step.length > 1) }
+pub fn Walk.slides(self) -> Int {
+  claim (result > 0) == any step in @steps { step.length > 1 }
+
+  @steps.count(step => step.length > 1)
+}
 
 // Lists the squares that the dog enters or crashes into, in order.
 pub fn Walk.squares(self) -> List<Square> {
