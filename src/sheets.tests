@@ -21,3 +21,23 @@ test "both sheets print the sliding rule, and only the key has the answer" {
   expect key.contains("Card 2 should be TURN RIGHT.")
   expect not sheet.contains("RIGHT") and not sheet.contains(art.red)
 }
+
+// Returns the numbers in a list such as "2, 3 or 4", which the rules print between two phrases.
+fn choices_between(before: Str, after: Str) -> List<Int> {
+  printed = rules.flat_map(((_, lines)) => lines).join(" ")
+  (_, some(rest)) = printed.cut_text(before) else panic("the rules don't have that phrase")
+  listed = rest.cut_text(after).0.replace(" or ", ",")
+  listed.split(',').map(choice => choice.trim().to_int() else panic("a choice isn't one number"))
+}
+
+test "the printed rules allow just the cards that the search for repairs tries" {
+  var allowed: List<Text> = ["TURN LEFT", "TURN RIGHT"]
+  for count in choices_between("Take", "steps") { allowed.push("STEP {count}") }
+  for span in choices_between("The next", "cards") {
+    for times in choices_between("Play the loop", "times") {
+      allowed.push("REPEAT next {span} cards {times} times")
+    }
+  }
+
+  expect allowed.sorted() == cards.deck.map(card => card_picture.name(card)).sorted()
+}

@@ -10,6 +10,29 @@ import sys
 import xml.etree.ElementTree as xml
 
 SEEDS = range(int(sys.argv[1]) if len(sys.argv) > 1 else 100)
+# The words that the dog below was written from. If a sheet's words change, read the dog against
+# the new ones before you copy them here.
+RULES = """
+    STEP Take 1, 2 or 3 steps forward. A step goes to the next square.
+    TURN Stay on the square, and make a quarter turn to the dog’s own left or right.
+    REPEAT The next 2, 3 or 4 cards make a loop. Play the loop 2, 3 or 4 times in all, then go on.
+        A loop can’t hold another REPEAT, or reach past the last card.
+    Ice A step onto ice slides the dog straight on to the first square with no ice.
+        The whole slide counts as one step.
+    Crash Stepping or sliding into a rock or the fence is a crash. The walk has failed.
+    Kennel The dog must be on the kennel after the last card. Passing it isn’t enough.
+"""
+PUZZLE_NOTES = [
+    "One card is wrong, so the dog can’t get home.",
+    "Replace it with a new card, so the dog ends at its kennel.",
+    "It can be a different kind of card.",
+    "It faces the way its arrow points.",
+    "All of this is just one step!",
+]
+KEY_NOTES = [
+    "Each arrow is one step, and dots show a slide.",
+    "The numbers on a walk are card numbers.",
+]
 DECK = ["STEP 1", "STEP 2", "STEP 3", "TURN LEFT", "TURN RIGHT"] + [
     f"REPEAT next {span} cards {times} times" for span in (2, 3, 4) for times in (2, 3, 4)
 ]
@@ -95,8 +118,16 @@ def sheet(*arguments):
     return xml.fromstring(subprocess.check_output([os.environ["PROGRAM"], *arguments]))
 
 
+def check_words(page, notes, grade, seed):
+    words = " ".join(" ".join(page.itertext()).split())
+    assert words.endswith(" ".join(RULES.split())), "these aren't the rules that the dog follows"
+    for note in notes + [f" {grade}, seed {seed} "]:
+        assert note in words, note
+
+
 def check(grade, seed):
     puzzle = sheet("--grade", grade, "--seed", str(seed))
+    check_words(puzzle, PUZZLE_NOTES, grade, seed)
     [yard] = map(read_yard, drawn(puzzle, "yard"))
     [printed] = map(read_cards, drawn(puzzle, "program"))
     assert set(printed) <= set(DECK)
@@ -116,6 +147,7 @@ def check(grade, seed):
     assert any(abs(reached - left) > 1 for left, reached, _ in corrected_track), "no slide"
 
     key = sheet("--grade", grade, "--seed", str(seed), "--key")
+    check_words(key, KEY_NOTES, grade, seed)
     assert f"Card {at + 1} should be {corrected[at]}." in key.itertext()
     assert list(map(read_cards, drawn(key, "program"))) == [printed, corrected]
     assert list(map(read_yard, drawn(key, "yard"))) == [yard, yard]
