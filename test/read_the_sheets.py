@@ -7,7 +7,9 @@ import os
 import re
 import subprocess
 import sys
-import xml.etree.ElementTree as xml
+
+from drawing import read_page
+from pictures import read_cards, read_legend, read_track, read_yard
 
 SEEDS = range(int(sys.argv[1]) if len(sys.argv) > 1 else 100)
 # The words that the dog below was written from. If a sheet's words change, read the dog against
@@ -36,45 +38,11 @@ KEY_NOTES = [
 DECK = ["STEP 1", "STEP 2", "STEP 3", "TURN LEFT", "TURN RIGHT"] + [
     f"REPEAT next {span} cards {times} times" for span in (2, 3, 4) for times in (2, 3, 4)
 ]
-# Squares and headings are complex numbers: the column, plus the row times 1j.
-HEADINGS = {0: 1, 90: 1j, 180: -1, 270: -1j}
+YARD_SIZES = {"easy": 6, "medium": 8, "hard": 9}
 
 
 def numbers(text):
     return [int(number) for number in re.findall(r"-?\d+", text)]
-
-
-def drawn(picture, *kinds):
-    return [part for part in picture.iter() if part.get("class") in kinds]
-
-
-def square_of(part):
-    x, y = numbers(part.get("transform"))
-    return complex(x // 100, y // 100)
-
-
-def heading_of(part):
-    return HEADINGS[numbers(part[0].get("transform"))[0]]
-
-
-def read_yard(picture):
-    [dog], [kennel] = drawn(picture, "dog"), drawn(picture, "kennel")
-    ground = {square_of(tile): tile.get("class") for tile in drawn(picture, "grass", "ice", "rock")}
-    return ground, square_of(dog), heading_of(dog), square_of(kennel)
-
-
-def read_cards(picture):
-    return [" ".join(" ".join(card.itertext()).split()[1:]) for card in drawn(picture, "card")]
-
-
-def read_track(picture):
-    """Lists each arrow as the square it leaves, the one it reaches, and whether it crashes."""
-    track = []
-    for arrow in drawn(picture, "step", "crash"):
-        tip = numbers(arrow[0][0].get("d"))[-1]
-        reached = square_of(arrow) + heading_of(arrow) * ((tip + 50) // 100)
-        track.append((square_of(arrow), reached, arrow.get("class") == "crash"))
-    return track
 
 
 def written_out(cards):
@@ -115,11 +83,11 @@ def play(yard, cards):
 
 
 def sheet(*arguments):
-    return xml.fromstring(subprocess.check_output([os.environ["PROGRAM"], *arguments]))
+    return read_page(subprocess.check_output([os.environ["PROGRAM"], *arguments]))
 
 
 def check_words(page, notes, grade, seed):
-    words = " ".join(" ".join(page.itertext()).split())
+    words = " ".join(text.words for text in page.tagged("text"))
     assert words.endswith(" ".join(RULES.split())), "these aren't the rules that the dog follows"
     for note in notes + [f" {grade}, seed {seed} "]:
         assert note in words, note
@@ -128,11 +96,12 @@ def check_words(page, notes, grade, seed):
 def check(grade, seed):
     puzzle = sheet("--grade", grade, "--seed", str(seed))
     check_words(puzzle, PUZZLE_NOTES, grade, seed)
-    [yard] = map(read_yard, drawn(puzzle, "yard"))
-    [printed] = map(read_cards, drawn(puzzle, "program"))
+    legend, size = read_legend(puzzle), YARD_SIZES[grade]
+    [yard] = [read_yard(picture, legend, size) for picture in puzzle.find("yard")]
+    [printed] = map(read_cards, puzzle.find("program"))
     assert set(printed) <= set(DECK)
     assert {card.split()[0] for card in printed} == {"STEP", "TURN", "REPEAT"}
-    assert read_track(drawn(puzzle, "yard")[0]) == []
+    assert read_track(puzzle.find("yard")[0]) == []
 
     ending, failed_track = play(yard, printed)
     assert ending in ("crash", "lost") or (ending, grade) == ("first move crash", "easy"), ending
@@ -148,10 +117,10 @@ def check(grade, seed):
 
     key = sheet("--grade", grade, "--seed", str(seed), "--key")
     check_words(key, KEY_NOTES, grade, seed)
-    assert f"Card {at + 1} should be {corrected[at]}." in key.itertext()
-    assert list(map(read_cards, drawn(key, "program"))) == [printed, corrected]
-    assert list(map(read_yard, drawn(key, "yard"))) == [yard, yard]
-    assert list(map(read_track, drawn(key, "yard"))) == [failed_track, corrected_track]
+    assert key.text(f"Card {at + 1} should be {corrected[at]}.")
+    assert list(map(read_cards, key.find("program"))) == [printed, corrected]
+    assert [read_yard(picture, legend, size) for picture in key.find("yard")] == [yard, yard]
+    assert list(map(read_track, key.find("yard"))) == [failed_track, corrected_track]
 
 
 for grade in ("easy", "medium", "hard"):

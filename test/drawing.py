@@ -1,0 +1,121 @@
+"""Turns an SVG into the marks that it leaves on paper. A point is a complex number, x + y * 1j."""
+import functools
+import re
+import xml.etree.ElementTree as xml
+
+# Any other attribute, such as opacity, might hide a mark without this reader noticing.
+ATTRIBUTES = set(
+    """class transform viewBox d x y width height rx cx cy r fill stroke stroke-width
+    stroke-linecap stroke-linejoin stroke-dasharray paint-order
+    font-family font-size font-weight text-anchor""".split()
+)
+ARGUMENT_COUNTS = {"M": 2, "L": 2, "H": 1, "V": 1, "Q": 4, "A": 7}
+
+
+class Mark:
+    """A shape or a line of text. Its `look` is the same wherever it's put, and at any scale."""
+
+    def __init__(self, tag, element, style, points):
+        self.tag, self.style, self.points = tag, style, points
+        self.words = element.text
+        self.look = (tag, *element.attrib.items())
+        across, down = [point.real for point in points], [point.imag for point in points]
+        self.left, self.right = min(across), max(across)
+        self.top, self.bottom = min(down), max(down)
+        self.center = complex(self.left + self.right, self.top + self.bottom) / 2
+
+    def holds(self, point):
+        return self.left < point.real < self.right and self.top < point.imag < self.bottom
+
+
+class Group:
+    """The marks inside an element, in the order that they're painted."""
+
+    def __init__(self, kind, marks, groups):
+        self.kind, self.marks, self.groups = kind, marks, groups
+
+    def find(self, *kinds):
+        if self.kind in kinds:
+            return [self]
+        return [found for group in self.groups for found in group.find(*kinds)]
+
+    def tagged(self, tag):
+        return [mark for mark in self.marks if mark.tag == tag]
+
+    def text(self, words):
+        return next(mark for mark in self.marks if mark.words == words)
+
+
+def floats(text):
+    return [float(number) for number in re.findall(r"-?(?:\d+\.?\d*|\.\d+)", text)]
+
+
+@functools.cache
+def path_points(path):
+    """Lists where each piece of a path ends."""
+    points, pen, start = [], 0j, 0j
+    for letter, arguments in re.findall(r"([A-Za-z])([^A-Za-z]*)", path):
+        command, values = letter.upper(), floats(arguments)
+        if command == "Z":
+            pen = start
+            continue
+        count = ARGUMENT_COUNTS[command]
+        for end in range(count, len(values) + 1, count):
+            base = pen if letter.islower() else 0j
+            if command == "H":
+                pen = complex(base.real + values[end - 1], pen.imag)
+            elif command == "V":
+                pen = complex(pen.real, base.imag + values[end - 1])
+            else:
+                pen = base + complex(*values[end - 2 : end])
+            if command == "M" and end == count:
+                start = pen
+            points.append(pen)
+    return points
+
+
+def own_points(tag, element):
+    def point(x, y):
+        return complex(float(element.get(x, 0)), float(element.get(y, 0)))
+
+    if tag == "path":
+        return path_points(element.get("d"))
+    if tag == "rect":
+        return [point("x", "y"), point("x", "y") + point("width", "height")]
+    if tag == "circle":
+        return [point("cx", "cy") - point("r", "r"), point("cx", "cy") + point("r", "r")]
+    assert tag == "text", tag
+    return [point("x", "y")]
+
+
+def read_element(element, style, origin, across, down):
+    """`across` and `down` are one unit of x and one of y, as they lie on the page."""
+    assert element.attrib.keys() <= ATTRIBUTES, element.attrib
+    for name, arguments in re.findall(r"(\w+)\((.*?)\)", element.get("transform", "")):
+        values = floats(arguments)
+        if name == "translate":
+            origin += values[0] * across + values[1] * down
+        elif name == "scale":
+            across, down = across * values[0], down * values[-1]
+        else:
+            assert name == "rotate" and values in ([0], [90], [180], [270]), (name, values)
+            for _ in range(int(values[0]) // 90):
+                across, down = down, -across
+
+    tag, style = element.tag.split("}")[1], style | element.attrib
+    if tag in ("svg", "g"):
+        groups = [read_element(child, style, origin, across, down) for child in element]
+        marks = [mark for group in groups for mark in group.marks]
+        return Group(element.get("class"), marks, groups)
+    points = [origin + own.real * across + own.imag * down for own in own_points(tag, element)]
+    return Group(None, [Mark(tag, element, style, points)], [])
+
+
+def read_page(svg):
+    root = xml.fromstring(svg)
+    page = read_element(root, {}, 0j, 1 + 0j, 1j)
+    _, _, width, height = floats(root.get("viewBox"))
+    for mark in page.marks:
+        assert 0 <= mark.left <= mark.right <= width, "a mark is off the page"
+        assert 0 <= mark.top <= mark.bottom <= height, "a mark is off the page"
+    return page

@@ -1,0 +1,114 @@
+"""Reads a sheet's pictures as a child does, by what's drawn and where.
+
+Classes only say which marks belong together. Squares and headings are complex numbers: the column,
+plus the row times 1j.
+"""
+from collections import namedtuple
+from math import floor, isclose
+
+Yard = namedtuple("Yard", "ground dog heading kennel")
+
+
+def direction(start, end):
+    unit = (end - start) / abs(end - start)
+    return complex(round(unit.real, 3), round(unit.imag, 3))
+
+
+def arrowheads(marks):
+    """Lists the tip of each triangle, and the way that it points."""
+    return [
+        (tip, direction((one + other) / 2, tip))
+        for a, b, c in (mark.points for mark in marks if len(mark.points) == 3)
+        for tip, one, other in ((a, b, c), (b, c, a), (c, a, b))
+        if isclose(abs(tip - one), abs(tip - other))
+    ]
+
+
+def is_blue(mark):
+    red, green, blue = bytes.fromhex(mark.style["fill"][1:])
+    return blue > green > red
+
+
+def square_name(square):
+    return f"{'ABCDEFGHI'[int(square.real)]}{int(square.imag) + 1}"
+
+
+def read_legend(page):
+    """Maps each name to the looks of the marks just to its left."""
+    legend = {}
+    for name in ("Robot dog", "Kennel", "Rock", "Ice"):
+        beside = page.text(name).center - 45
+        marks = [mark for mark in page.marks if abs(mark.center - beside) < 40]
+        legend[name] = {mark.look for mark in marks}
+        assert len(marks) > 1, f"{name} needs more than a color, to show on a photocopy"
+    return legend
+
+
+class Grid:
+    """The squares of a yard, each with the marks on it."""
+
+    def __init__(self, marks):
+        boxes = [mark for mark in marks if mark.tag == "rect" and "rx" not in mark.style]
+        tiles = [box for box in boxes if box.style["fill"] != "none"]
+        self.side = tiles[0].right - tiles[0].left
+        self.corner = complex(min(tile.left for tile in tiles), min(tile.top for tile in tiles))
+        self.marks = {self.square_at(tile.center): [] for tile in tiles}
+        for mark in marks:
+            self.marks.get(self.square_at(mark.center), []).append(mark)
+        for tile in tiles:
+            assert self.marks[self.centered_on(tile.center)][0] is tile, "a square hides a mark"
+
+    def square_at(self, point):
+        inside = (point - self.corner) / self.side
+        return complex(floor(inside.real), floor(inside.imag))
+
+    def centered_on(self, point):
+        square = self.square_at(point)
+        assert abs((point - self.corner) / self.side - square - (0.5 + 0.5j)) < 0.1, "off center"
+        return square
+
+    def showing(self, picture):
+        return [at for at, marks in self.marks.items() if picture <= {mark.look for mark in marks}]
+
+
+def read_squares(grid, legend):
+    ice, rocks = grid.showing(legend["Ice"]), grid.showing(legend["Rock"])
+    assert ice == [at for at, marks in grid.marks.items() if is_blue(marks[0])], "only ice is blue"
+    [dog], [kennel] = grid.showing(legend["Robot dog"]), grid.showing(legend["Kennel"])
+    things = ice + rocks + [dog, kennel]
+    assert len(set(things)) == len(things), "two things share a square"
+    [(_, heading)] = arrowheads(grid.marks[dog])
+    ground = {at: "ice" if at in ice else "rock" if at in rocks else "grass" for at in grid.marks}
+    return Yard(ground, dog, heading, kennel)
+
+
+def check_fence(picture, grid, size):
+    assert set(grid.marks) == {complex(x, y) for x in range(size) for y in range(size)}
+    [fence] = [box for box in picture.tagged("rect") if box.style["fill"] == "none"]
+    assert [grid.square_at(point) for point in fence.points] == [-1 - 1j, size * (1 + 1j)]
+    labels = {(grid.square_at(text.center), text.words) for text in picture.tagged("text")}
+    for line in range(size):
+        letter, number = square_name(complex(line, line))
+        assert {(complex(line, -1), letter), (complex(-1, line), number)} <= labels
+
+
+def read_yard(picture, legend, size):
+    track = {mark for part in picture.find("step", "crash", "stop") for mark in part.marks}
+    grid = Grid([mark for mark in picture.marks if mark not in track])
+    check_fence(picture, grid, size)
+    return read_squares(grid, legend)
+
+
+def read_cards(picture):
+    cards = picture.find("card")
+    return [" ".join(text.words for text in card.tagged("text")[1:]) for card in cards]
+
+
+def read_track(picture):
+    """Lists each arrow as the square it leaves, the one it reaches, and whether it crashes."""
+    grid, track = Grid(picture.marks), []
+    for arrow in picture.find("step", "crash"):
+        tail, end = arrow.marks[0].points
+        reached = grid.square_at(end + direction(tail, end) * grid.side / 2)
+        track.append((grid.square_at(tail), reached, arrow.kind == "crash"))
+    return track
