@@ -99,9 +99,50 @@ def read_yard(picture, legend, size):
     return read_squares(grid, legend)
 
 
+def numbers(text):
+    return [int(word) for word in text.split() if word.isdigit()]
+
+
+def frames_of(picture):
+    frames = picture.tagged("rect")
+    assert all(a.right < b.left and a.top == b.top for a, b in zip(frames, frames[1:]))
+    return frames
+
+
+def read_card(card, at, frames):
+    """Returns a card's words, having checked that its drawings say the same."""
+    frame = frames[at]
+    number, *lines = sorted(card.tagged("text"), key=lambda text: text.top)
+    assert number.words == str(at + 1) and frame.left < number.left < frame.right
+    assert card.marks[0] is frame and all(frame.holds(line.center) for line in lines)
+    name = " ".join(line.words for line in lines)
+
+    face = [path for path in card.tagged("path") if frame.holds(path.center)]
+    brackets = [path for path in card.tagged("path") if path not in face]
+    assert len(brackets) == name.startswith("REPEAT")
+    if name.startswith("STEP"):
+        assert [len({round(path.center.real) for path in face})] == numbers(name), "wrong paws"
+    elif name.startswith("TURN"):
+        [(_, way)] = arrowheads(face)
+        assert way == {"TURN LEFT": -1, "TURN RIGHT": 1}[name], "the arrow points the wrong way"
+    else:
+        stem, begin, end = sorted({point.real for point in brackets[0].points})
+        held = [index for index, other in enumerate(frames) if begin < other.center.real < end]
+        assert frame.left < stem < frame.right
+        assert held == list(range(at + 1, at + 1 + numbers(name)[0])), "wrong bracket"
+    return name
+
+
 def read_cards(picture):
-    cards = picture.find("card")
-    return [" ".join(text.words for text in card.tagged("text")[1:]) for card in cards]
+    frames = frames_of(picture)
+    return [read_card(card, at, frames) for at, card in enumerate(picture.find("card"))]
+
+
+def outlined_cards(picture):
+    """Lists the cards whose outline isn't like most of the others."""
+    outlines = [(box.style["stroke"], box.style["stroke-width"]) for box in frames_of(picture)]
+    usual = max(outlines, key=outlines.count)
+    return [at for at, outline in enumerate(outlines) if outline != usual]
 
 
 def read_track(picture):

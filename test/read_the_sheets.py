@@ -4,12 +4,11 @@
 The dog here is written from the rules on the sheet, and shares no code with the program.
 """
 import os
-import re
 import subprocess
 import sys
 
 from drawing import read_page
-from pictures import read_cards, read_legend, read_track, read_yard
+from pictures import numbers, outlined_cards, read_cards, read_legend, read_track, read_yard
 
 SEEDS = range(int(sys.argv[1]) if len(sys.argv) > 1 else 100)
 # The words that the dog below was written from. If a sheet's words change, read the dog against
@@ -39,10 +38,6 @@ DECK = ["STEP 1", "STEP 2", "STEP 3", "TURN LEFT", "TURN RIGHT"] + [
     f"REPEAT next {span} cards {times} times" for span in (2, 3, 4) for times in (2, 3, 4)
 ]
 YARD_SIZES = {"easy": 6, "medium": 8, "hard": 9}
-
-
-def numbers(text):
-    return [int(number) for number in re.findall(r"-?\d+", text)]
 
 
 def written_out(cards):
@@ -99,6 +94,7 @@ def check(grade, seed):
     legend, size = read_legend(puzzle), YARD_SIZES[grade]
     [yard] = [read_yard(picture, legend, size) for picture in puzzle.find("yard")]
     [printed] = map(read_cards, puzzle.find("program"))
+    assert outlined_cards(puzzle.find("program")[0]) == [], "the puzzle gives its answer away"
     assert set(printed) <= set(DECK)
     assert {card.split()[0] for card in printed} == {"STEP", "TURN", "REPEAT"}
     assert read_track(puzzle.find("yard")[0]) == []
@@ -119,6 +115,7 @@ def check(grade, seed):
     check_words(key, KEY_NOTES, grade, seed)
     assert key.text(f"Card {at + 1} should be {corrected[at]}.")
     assert list(map(read_cards, key.find("program"))) == [printed, corrected]
+    assert list(map(outlined_cards, key.find("program"))) == [[at], [at]]
     assert [read_yard(picture, legend, size) for picture in key.find("yard")] == [yard, yard]
     assert list(map(read_track, key.find("yard"))) == [failed_track, corrected_track]
 
