@@ -2,6 +2,7 @@
 import functools
 import re
 import xml.etree.ElementTree as xml
+from statistics import median
 
 # Any other attribute, such as opacity, might hide a mark without this reader noticing.
 ATTRIBUTES = set(
@@ -39,11 +40,19 @@ class Group:
             return [self]
         return [found for group in self.groups for found in group.find(*kinds)]
 
+    def distance_to(self, point):
+        """Measures from the box around all the marks."""
+        across = min(mark.left for mark in self.marks), max(mark.right for mark in self.marks)
+        down = min(mark.top for mark in self.marks), max(mark.bottom for mark in self.marks)
+        return abs(point - complex(median([*across, point.real]), median([*down, point.imag])))
+
     def tagged(self, tag):
         return [mark for mark in self.marks if mark.tag == tag]
 
     def text(self, words):
-        return next(mark for mark in self.marks if mark.words == words)
+        found = [mark for mark in self.marks if mark.words == words]
+        assert found, f"the page doesn't say: {words}"
+        return found[0]
 
 
 def floats(text):

@@ -6,7 +6,11 @@ plus the row times 1j.
 from collections import namedtuple
 from math import floor, isclose
 
+from drawing import Group
+
 Yard = namedtuple("Yard", "ground dog heading kennel")
+Arrow = namedtuple("Arrow", "leaves reaches is_dotted card_number crashes")
+Track = namedtuple("Track", "arrows rings")
 
 
 def direction(start, end):
@@ -74,7 +78,7 @@ class Grid:
 def read_squares(grid, legend):
     ice, rocks = grid.showing(legend["Ice"]), grid.showing(legend["Rock"])
     assert ice == [at for at, marks in grid.marks.items() if is_blue(marks[0])], "only ice is blue"
-    [dog], [kennel] = grid.showing(legend["Robot dog"]), grid.showing(legend["Kennel"])
+    [dog], [kennel] = grid.showing(legend["Robot dog"]), grid.showing(legend["Kennel"]) or [None]
     things = ice + rocks + [dog, kennel]
     assert len(set(things)) == len(things), "two things share a square"
     [(_, heading)] = arrowheads(grid.marks[dog])
@@ -96,7 +100,9 @@ def read_yard(picture, legend, size):
     track = {mark for part in picture.find("step", "crash", "stop") for mark in part.marks}
     grid = Grid([mark for mark in picture.marks if mark not in track])
     check_fence(picture, grid, size)
-    return read_squares(grid, legend)
+    yard = read_squares(grid, legend)
+    assert yard.kennel is not None
+    return yard
 
 
 def numbers(text):
@@ -145,11 +151,37 @@ def outlined_cards(picture):
     return [at for at, outline in enumerate(outlines) if outline != usual]
 
 
+def read_arrow(grid, arrow):
+    [shaft] = [mark for mark in arrow.marks if "stroke-dasharray" in mark.style]
+    tail, end = shaft.points
+    heading = direction(tail, end)
+    reaches = grid.square_at(end + heading * grid.side / 2)
+    texts = arrow.tagged("text")
+    bursts = [path for path in arrow.tagged("path") if len(path.points) > 3]
+    if bursts:
+        assert bursts[0].holds(end) and all(bursts[0].holds(text.center) for text in texts)
+    else:
+        [(tip, way)] = arrowheads(arrow.marks)
+        assert (grid.centered_on(tip), way) == (reaches, heading), "the arrowhead is astray"
+        near_tail = tail + heading * grid.side / 4
+        assert all(abs(text.center - near_tail) < grid.side / 2 for text in texts)
+    is_dotted = shaft.style["stroke-dasharray"] != "none"
+    [card_number] = [int(text.words) for text in texts] or [None]
+    return Arrow(grid.square_at(tail), reaches, is_dotted, card_number, bool(bursts))
+
+
 def read_track(picture):
-    """Lists each arrow as the square it leaves, the one it reaches, and whether it crashes."""
-    grid, track = Grid(picture.marks), []
-    for arrow in picture.find("step", "crash"):
-        tail, end = arrow.marks[0].points
-        reached = grid.square_at(end + direction(tail, end) * grid.side / 2)
-        track.append((grid.square_at(tail), reached, arrow.kind == "crash"))
-    return track
+    grid = Grid(picture.marks)
+    arrows = [read_arrow(grid, arrow) for arrow in picture.find("step", "crash")]
+    return Track(arrows, [grid.centered_on(ring.marks[0].center) for ring in picture.find("stop")])
+
+
+def read_sliding_example(page, legend):
+    title, caption = page.text("How to slide"), page.text("All of this is just one step!")
+    marks = page.marks[page.marks.index(title) + 1 : page.marks.index(caption)]
+    return read_squares(Grid(marks), legend), read_track(Group(None, marks, page.groups))
+
+
+def nearest(pictures, text):
+    """Returns the picture that a reader would take a title or a caption to belong to."""
+    return min(pictures, key=lambda picture: picture.distance_to(text.center))

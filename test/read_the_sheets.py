@@ -6,9 +6,11 @@ The dog here is written from the rules on the sheet, and shares no code with the
 import os
 import subprocess
 import sys
+from collections import namedtuple
 
+import pictures
 from drawing import read_page
-from pictures import numbers, outlined_cards, read_cards, read_legend, read_track, read_yard
+from pictures import Arrow, Track, numbers, square_name
 
 SEEDS = range(int(sys.argv[1]) if len(sys.argv) > 1 else 100)
 # The words that the dog below was written from. If a sheet's words change, read the dog against
@@ -39,42 +41,59 @@ DECK = ["STEP 1", "STEP 2", "STEP 3", "TURN LEFT", "TURN RIGHT"] + [
 ]
 YARD_SIZES = {"easy": 6, "medium": 8, "hard": 9}
 
+# `ending` is "home", "lost" or "crash". `moves` counts the step cards that were begun, and
+# `last_card` is the number of the last of them.
+Walk = namedtuple("Walk", "ending stop moves last_card track")
 
-def written_out(cards):
-    if not cards:
+
+def written_out(cards, at=0):
+    """Lists the indexes of the cards in the order that they're played, if they can be."""
+    if at == len(cards):
         return []
-    if cards[0].startswith("REPEAT"):
-        span, times = numbers(cards[0])
-        loop = cards[1 : 1 + span]
-        if len(loop) < span or any(card.startswith("REPEAT") for card in loop):
+    if cards[at].startswith("REPEAT"):
+        span, times = numbers(cards[at])
+        loop = list(range(at + 1, at + 1 + span))
+        if loop[-1] >= len(cards) or any(cards[held].startswith("REPEAT") for held in loop):
             return None
-        first, rest = loop * times, written_out(cards[1 + span :])
+        first, rest = loop * times, written_out(cards, at + 1 + span)
     else:
-        first, rest = cards[:1], written_out(cards[1:])
+        first, rest = [at], written_out(cards, at + 1)
     return None if rest is None else first + rest
 
 
 def play(yard, cards):
-    """Returns how the walk ends, and its track."""
+    """Returns the walk, with the track that a key should draw, or None if there isn't one."""
     ground, dog, heading, kennel = yard
-    plays = written_out(cards)
-    if plays is None:
-        return "unplayable", []
-    track, moves = [], 0
-    for card in plays:
-        if card.startswith("TURN"):
-            heading *= 1j if card == "TURN RIGHT" else -1j
+    order = written_out(cards)
+    if order is None:
+        return None
+    arrows, moves, last_card = [], 0, None
+    for at in order:
+        if cards[at].startswith("TURN"):
+            heading *= 1j if cards[at] == "TURN RIGHT" else -1j
             continue
-        moves += 1
-        for _ in range(numbers(card)[0]):
+        moves, last_card = moves + 1, at + 1
+        for taken in range(numbers(cards[at])[0]):
             before, dog = dog, dog + heading
+            slides = ground.get(dog) == "ice"
             while ground.get(dog) == "ice":
                 dog += heading
-            crashed = ground.get(dog) != "grass"
-            track.append((before, dog, crashed))
-            if crashed:
-                return ("first move crash" if moves == 1 else "crash"), track
-    return ("home" if dog == kennel else "lost"), track
+            crashes = ground.get(dog) != "grass"
+            card_number = last_card if taken == 0 or crashes else None
+            arrows.append(Arrow(before, dog, slides, card_number, crashes))
+            if crashes:
+                return Walk("crash", dog - heading, moves, last_card, Track(arrows, []))
+    return Walk("home" if dog == kennel else "lost", dog, moves, last_card, Track(arrows, [dog]))
+
+
+def caption(yard, walk):
+    stop, hit = square_name(walk.stop), walk.track.arrows[-1].reaches
+    if walk.ending == "home":
+        return f"The dog ends at its kennel, on {stop}."
+    if walk.ending == "lost":
+        return f"The cards run out with the dog on {stop}."
+    what = f"the rock on {square_name(hit)}" if hit in yard.ground else f"the fence by {stop}"
+    return f"On card {walk.last_card}, the dog hits {what}."
 
 
 def sheet(*arguments):
@@ -88,36 +107,49 @@ def check_words(page, notes, grade, seed):
         assert note in words, note
 
 
+def read_puzzle(grade, seed):
+    page = sheet("--grade", grade, "--seed", str(seed))
+    check_words(page, PUZZLE_NOTES, grade, seed)
+    [yard], [row], legend = page.find("yard"), page.find("program"), pictures.read_legend(page)
+    assert pictures.outlined_cards(row) == [], "the puzzle gives its answer away"
+    assert pictures.read_track(yard) == Track([], []), "the puzzle gives its route away"
+
+    strip, slide = pictures.read_sliding_example(page, legend)
+    [arrow], rings = play(strip, ["STEP 1"]).track
+    assert arrow.is_dotted and slide == Track([arrow._replace(card_number=None)], rings)
+    return legend, pictures.read_yard(yard, legend, YARD_SIZES[grade]), pictures.read_cards(row)
+
+
 def check(grade, seed):
-    puzzle = sheet("--grade", grade, "--seed", str(seed))
-    check_words(puzzle, PUZZLE_NOTES, grade, seed)
-    legend, size = read_legend(puzzle), YARD_SIZES[grade]
-    [yard] = [read_yard(picture, legend, size) for picture in puzzle.find("yard")]
-    [printed] = map(read_cards, puzzle.find("program"))
-    assert outlined_cards(puzzle.find("program")[0]) == [], "the puzzle gives its answer away"
+    legend, yard, printed = read_puzzle(grade, seed)
     assert set(printed) <= set(DECK)
     assert {card.split()[0] for card in printed} == {"STEP", "TURN", "REPEAT"}
-    assert read_track(puzzle.find("yard")[0]) == []
 
-    ending, failed_track = play(yard, printed)
-    assert ending in ("crash", "lost") or (ending, grade) == ("first move crash", "easy"), ending
+    failed = play(yard, printed)
+    assert failed and failed.ending != "home"
+    assert grade == "easy" or (failed.ending, failed.moves) != ("crash", 1)
 
     swaps = [
         (at, printed[:at] + [card] + printed[at + 1 :])
         for at in range(len(printed))
         for card in DECK
     ]
-    [(at, corrected)] = [swap for swap in swaps if play(yard, swap[1])[0] == "home"]
-    corrected_track = play(yard, corrected)[1]
-    assert any(abs(reached - left) > 1 for left, reached, _ in corrected_track), "no slide"
+    tries = [(at, cards, walk) for at, cards in swaps if (walk := play(yard, cards))]
+    [(at, corrected, route)] = [tried for tried in tries if tried[2].ending == "home"]
+    assert any(arrow.is_dotted for arrow in route.track.arrows), "no slide"
 
     key = sheet("--grade", grade, "--seed", str(seed), "--key")
-    check_words(key, KEY_NOTES, grade, seed)
-    assert key.text(f"Card {at + 1} should be {corrected[at]}.")
-    assert list(map(read_cards, key.find("program"))) == [printed, corrected]
-    assert list(map(outlined_cards, key.find("program"))) == [[at], [at]]
-    assert [read_yard(picture, legend, size) for picture in key.find("yard")] == [yard, yard]
-    assert list(map(read_track, key.find("yard"))) == [failed_track, corrected_track]
+    check_words(key, KEY_NOTES + [f"Card {at + 1} should be {corrected[at]}."], grade, seed)
+    rows, panels = key.find("program"), key.find("yard")
+    assert len(rows) == len(panels) == 2
+    for title, cards in ("As printed", printed), ("Corrected", corrected):
+        row = pictures.nearest(rows, key.text(title))
+        assert pictures.read_cards(row) == cards and pictures.outlined_cards(row) == [at]
+    for title, walk in ("The failed walk", failed), ("The corrected walk", route):
+        panel = pictures.nearest(panels, key.text(title))
+        assert pictures.read_yard(panel, legend, YARD_SIZES[grade]) == yard
+        assert pictures.read_track(panel) == walk.track
+        assert pictures.nearest(panels, key.text(caption(yard, walk))) is panel
 
 
 for grade in ("easy", "medium", "hard"):
