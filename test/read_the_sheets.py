@@ -39,7 +39,10 @@ KEY_NOTES = [
 DECK = ["STEP 1", "STEP 2", "STEP 3", "TURN LEFT", "TURN RIGHT"] + [
     f"REPEAT next {span} cards {times} times" for span in (2, 3, 4) for times in (2, 3, 4)
 ]
-YARD_SIZES = {"easy": 6, "medium": 8, "hard": 9}
+
+# The table in README.md.
+Grade = namedtuple("Grade", "size cards repeats min_slides")
+GRADES = {"easy": Grade(6, 5, 1, 1), "medium": Grade(8, 7, 1, 2), "hard": Grade(9, 10, 2, 3)}
 
 # `ending` is "home", "lost" or "crash". `moves` counts the step cards that were begun, and
 # `last_card` is the number of the last of them.
@@ -117,14 +120,34 @@ def read_puzzle(grade, seed):
     strip, slide = pictures.read_sliding_example(page, legend)
     [arrow], rings = play(strip, ["STEP 1"]).track
     assert arrow.is_dotted and slide == Track([arrow._replace(card_number=None)], rings)
-    return legend, pictures.read_yard(yard, legend, YARD_SIZES[grade]), pictures.read_cards(row)
+    return legend, pictures.read_yard(yard, legend, GRADES[grade].size), pictures.read_cards(row)
+
+
+def check_row(grade, cards):
+    kinds = [card.split()[0] for card in cards]
+    assert set(cards) <= set(DECK) and set(kinds) == {"STEP", "TURN", "REPEAT"}
+    assert (len(cards), kinds.count("REPEAT")) == (GRADES[grade].cards, GRADES[grade].repeats)
+    played = " ".join(kinds[at] for at in written_out(cards))
+    assert "TURN TURN" not in played and "STEP STEP STEP" not in played and played.endswith("STEP")
+
+
+def squares_of(walk):
+    squares = [walk.track.arrows[0].leaves]
+    for arrow in walk.track.arrows:
+        while squares[-1] != arrow.reaches:
+            squares.append(squares[-1] + pictures.direction(arrow.leaves, arrow.reaches))
+    return squares
+
+
+def check_walk(yard, walk):
+    squares = squares_of(walk)
+    crossings = [frozenset(pair) for pair in zip(squares, squares[1:])]
+    assert len(set(crossings)) == len(crossings), "the walk retraces itself"
+    assert squares.count(yard.kennel) == (walk.ending == "home"), "the walk passes the kennel"
 
 
 def check(grade, seed):
     legend, yard, printed = read_puzzle(grade, seed)
-    assert set(printed) <= set(DECK)
-    assert {card.split()[0] for card in printed} == {"STEP", "TURN", "REPEAT"}
-
     failed = play(yard, printed)
     assert failed and failed.ending != "home"
     assert grade == "easy" or (failed.ending, failed.moves) != ("crash", 1)
@@ -135,8 +158,16 @@ def check(grade, seed):
         for card in DECK
     ]
     tries = [(at, cards, walk) for at, cards in swaps if (walk := play(yard, cards))]
-    [(at, corrected, route)] = [tried for tried in tries if tried[2].ending == "home"]
-    assert any(arrow.is_dotted for arrow in route.track.arrows), "no slide"
+    # A child might count a crash on the kennel as getting home, so there mustn't be one.
+    [(at, corrected, route)] = [tried for tried in tries if tried[2].stop == yard.kennel]
+    assert route.ending == "home"
+    assert sum(arrow.is_dotted for arrow in route.track.arrows) >= GRADES[grade].min_slides
+    for cards, walk in (printed, failed), (corrected, route):
+        check_row(grade, cards)
+        check_walk(yard, walk)
+
+    scenery = {yard.ground[square] for square in yard.ground.keys() - squares_of(route)}
+    assert {"ice", "rock"} <= scenery, "the yard gives the route away"
 
     key = sheet("--grade", grade, "--seed", str(seed), "--key")
     check_words(key, KEY_NOTES + [f"Card {at + 1} should be {corrected[at]}."], grade, seed)
@@ -147,7 +178,7 @@ def check(grade, seed):
         assert pictures.read_cards(row) == cards and pictures.outlined_cards(row) == [at]
     for title, walk in ("The failed walk", failed), ("The corrected walk", route):
         panel = pictures.nearest(panels, key.text(title))
-        assert pictures.read_yard(panel, legend, YARD_SIZES[grade]) == yard
+        assert pictures.read_yard(panel, legend, GRADES[grade].size) == yard
         assert pictures.read_track(panel) == walk.track
         assert pictures.nearest(panels, key.text(caption(yard, walk))) is panel
 
