@@ -8,6 +8,10 @@
   that is played, with its slides, however many turns come before it.
 - **What happens when a slide meets an obstacle or the fence?** The dog crashes, as it does on
   grass, so that children have one rule about crashing and not two.
+- **Is it worth changing a few seeds' puzzles to give every yard some ice off the route?** About 1
+  in 1,600 has none, such as easy 1464, medium 3510 and hard 2236. The route's own ice already
+  covers 26% of those yards, which is when the maker stops adding more. In easy 12128, a rock covers
+  the only spare ice. They're still sound puzzles, and mending them would break rule 6, so we don't.
 
 ## Rules that must always hold
 1. The cards as printed never get the dog to the kennel.
@@ -26,4 +30,5 @@
 - Neither walk goes between the same two squares twice, though it may cross itself.
 - Neither row of cards plays two turns or three step cards in a row, or ends on a turn, so the wrong
   card can't be spotted without following the dog.
-- Some ice and rocks are only scenery, so that the yard doesn't give the route away.
+- Some ice and rocks are only scenery, so that the yard doesn't give the route away. A few
+  seeds have no such ice (see the last open question).
