@@ -3,6 +3,7 @@
 
 The dog here is written from the rules on the sheet, and shares no code with the program.
 """
+import hashlib
 import os
 import subprocess
 import sys
@@ -12,8 +13,19 @@ import pictures
 from drawing import read_page
 from pictures import Arrow, Track, numbers, square_name
 
-SEEDS = range(int(sys.argv[1]) if len(sys.argv) > 1 else 100)
+# An argument raises the count, for a longer run by hand.
+USUAL_COUNT = 100
+EXTRA_SEEDS = range(USUAL_COUNT, int(sys.argv[1]) if len(sys.argv) > 1 else 0)
+LARGE_SEEDS = [999_999, 2**32, 2**63, 2**64 - 1]
 NO_SPARE_ICE_SEEDS = {"easy": [1464, 12128], "medium": [3510], "hard": [2236]}
+
+# Each covers the yards, the cards and the answers of a grade's seeds, but not how they're drawn.
+# If one has to change, the keys to sheets that are already printed can't be made again.
+FINGERPRINTS = {
+    "easy": "1a728a191b07e45d",
+    "medium": "afea1bcf44631687",
+    "hard": "9dfc6c935c9df347",
+}
 
 # The words that the dog below was written from. If a sheet's words change, read the dog against
 # the new ones before you copy them here.
@@ -159,6 +171,7 @@ def check_scenery(yard, route, grade, seed):
 
 
 def check(grade, seed):
+    """Returns the puzzle and its answer as a line of text."""
     legend, yard, printed = read_puzzle(grade, seed)
     failed = play(yard, printed)
     assert failed and failed.ending != "home"
@@ -192,11 +205,25 @@ def check(grade, seed):
         assert pictures.read_track(panel) == walk.track
         assert pictures.nearest(panels, key.text(caption(yard, walk))) is panel
 
+    squares = sorted(f"{square_name(square)} {ground}" for square, ground in yard.ground.items())
+    heading = {1: "east", 1j: "south", -1: "west", -1j: "north"}[yard.heading]
+    ends = [square_name(yard.dog), heading, square_name(yard.kennel)]
+    return ", ".join(squares + ends + printed + corrected)
 
-for grade in ("easy", "medium", "hard"):
-    for seed in [*SEEDS, *NO_SPARE_ICE_SEEDS[grade]]:
+
+def check_all(grade, seeds):
+    """Returns the puzzles' fingerprint."""
+    puzzles = []
+    for seed in seeds:
         try:
-            check(grade, seed)
+            puzzles.append(check(grade, seed))
         except Exception:
             print(f"in the {grade} puzzle with seed {seed}:", file=sys.stderr)
             raise
+    return hashlib.sha256("\n".join(puzzles).encode()).hexdigest()[:16]
+
+
+for grade, pinned in FINGERPRINTS.items():
+    found = check_all(grade, [*range(USUAL_COUNT), *LARGE_SEEDS, *NO_SPARE_ICE_SEEDS[grade]])
+    assert found == pinned, f"some {grade} seed no longer gives the same puzzle: {found}"
+    check_all(grade, EXTRA_SEEDS)
