@@ -40,11 +40,18 @@ class Group:
             return [self]
         return [found for group in self.groups for found in group.find(*kinds)]
 
-    def distance_to(self, point):
-        """Measures from the box around all the marks."""
+    @functools.cached_property
+    def bounds(self):
         across = min(mark.left for mark in self.marks), max(mark.right for mark in self.marks)
         down = min(mark.top for mark in self.marks), max(mark.bottom for mark in self.marks)
+        return across, down
+
+    def distance_to(self, point):
+        across, down = self.bounds
         return abs(point - complex(median([*across, point.real]), median([*down, point.imag])))
+
+    def overlaps(self, other):
+        return all(a[0] < b[1] and b[0] < a[1] for a, b in zip(self.bounds, other.bounds))
 
     def tagged(self, tag):
         return [mark for mark in self.marks if mark.tag == tag]

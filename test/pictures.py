@@ -157,6 +157,7 @@ def read_arrow(grid, arrow):
     heading = direction(tail, end)
     reaches = grid.square_at(end + heading * grid.side / 2)
     texts = arrow.tagged("text")
+    assert texts in ([], arrow.marks[-1:]), "the card's number is painted over"
     bursts = [path for path in arrow.tagged("path") if len(path.points) > 3]
     if bursts:
         assert bursts[0].holds(end) and all(bursts[0].holds(text.center) for text in texts)

@@ -8,6 +8,7 @@ import os
 import subprocess
 import sys
 from collections import namedtuple
+from itertools import combinations
 
 import pictures
 from drawing import read_page
@@ -114,7 +115,9 @@ def caption(yard, walk):
 
 
 def sheet(*arguments):
-    return read_page(subprocess.check_output([os.environ["PROGRAM"], *arguments]))
+    page = read_page(subprocess.check_output([os.environ["PROGRAM"], *arguments]))
+    assert not any(a.overlaps(b) for a, b in combinations(page.find("yard", "program"), 2))
+    return page
 
 
 def check_words(page, notes, grade, seed):
