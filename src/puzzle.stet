@@ -14,10 +14,10 @@ pub type Puzzle {
   // The printed program fails.
   claim not gets_home(@yard, @printed)
   // The key's repair works.
-  claim @repair.at < @printed.size and is_repair(@yard, @printed, @repair)
+  claim @repair.at < @printed.size and gets_home(@yard, swapped(@printed, @repair))
   // No other card, in any place, does.
   claim every other: Swap {
-    if other.at < @printed.size and is_repair(@yard, @printed, other) { other == @repair }
+    if other.at < @printed.size and gets_home(@yard, swapped(@printed, other)) { other == @repair }
   }
   // The printed program can be played, and only an easy one crashes on its first move.
   claim walk.run(@yard, @printed) is some(failed)
