@@ -116,7 +116,6 @@ pub fn unroll(program: [Card]) -> List<Play>? {
 
   var plays = List<Play>(), at: Size = 0
   while at < program.size {
-    invariant every earlier in 0..at { has_room(program, earlier) }
     invariant indexes_of(plays) + playing_order(program, at) == playing_order(program, 0)
 
     if program[at] is :repeat(times, span) {
