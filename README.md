@@ -20,16 +20,38 @@ Open a page in a browser and print it, on A4 or US Letter. The rules are on ever
 It exits with 2 for a wrong option, and with 1 if the page can't be written.
 
 ## How sure it is
-**Proved** (src/walk.stet): every step of every walk passes over nothing but ice, and ends at the
-first square that isn't ice. Each step starts where the last one landed, and a walk crashes just
-when a step meets a rock or the fence.
+**Proved, for any yard and any row of cards** (src/cards.stet, src/yard.stet and src/walk.stet):
+- A row can be played just when no REPEAT holds another or reaches past the last card. It's played
+  from left to right, with each loop as many times as its card says, and no STEP or TURN skipped.
+- The dog takes just the steps that its cards ask for, until it crashes. Each starts where the last
+  one landed, and goes the way that the quarter turns before it have left the dog facing.
+- A step passes over nothing but ice, and ends at the first square that isn't ice. The dog crashes
+  just when that's a rock or the fence, and then stops on the square before it.
+- These rules allow only one walk, so anyone who follows them agrees with the program on whether
+  the dog ends at its kennel, and on whether it crashes during the first STEP card that's played.
 
-**Checked for every puzzle as it's made** (src/puzzle.stet): the printed cards fail, the key's
-replacement works and no other does, and only an easy puzzle crashes on its first move. It's proved
-that no puzzle skips this check, and that it covers every possible card in every place.
+It's also proved that a puzzle has its grade's size of yard and number of cards (src/maker.stet),
+and that the two walks worked out for its key are those of the printed and the corrected cards.
 
-**Only tested:** that the cards are played in the right order, with the right turns and numbers of
-steps; finding the square ahead and what's on it; what counts as getting home, and as the first
-move; that the maker finds a puzzle of the grade's size, and the same one for a seed; and the
-pictures. test/read_the_sheets.py reads 300 puzzles back from their SVG, solves them with a dog of
-its own, and compares each key's answer and arrows with what it finds.
+**Checked for every puzzle as it's made** (src/puzzle.stet and src/maker.stet): the printed cards
+fail, the key's replacement works and no other does, the way home has a slide, and only an easy
+puzzle crashes on its first move. It's proved that no puzzle skips these checks, and that they cover
+each of the 14 cards in every place.
+
+The proofs stop before anything is drawn or worded, and they only cover calls that return.
+
+**Only tested:**
+- That the maker finds a puzzle for a seed, without a panic.
+- That the printed rules are the proved ones, and allow just those 14 cards. A test holds a copy of
+  their words, so whoever changes them has to judge whether they still mean the same.
+- The pictures. test/read_the_sheets.py reads over 300 puzzles back from the shapes in their SVG,
+  going by the sheet's legend, and solves them with a dog of its own. It checks each card's paws,
+  arrow or bracket against its words, and each key's answer, arrows, numbers and captions against
+  its own walks. It doesn't render a page, so it can't tell whether text fits or a rock looks like
+  one.
+- Each grade's numbers of repeat cards and slides, and the "Other rules" in NOTES.md.
+- That a seed keeps its puzzle. Three are written out in src/maker.tests, and the script has
+  fingerprints of the yards, cards and answers of all its puzzles.
+
+The script needs python3. To read 1,500 seeds of each grade, run
+`PROGRAM=tmp/main test/read_the_sheets.py 1500`.
