@@ -226,6 +226,15 @@ def check_all(grade, seeds):
     return hashlib.sha256("\n".join(puzzles).encode()).hexdigest()[:16]
 
 
+def check_crash_beside_label():
+    """On card 5, this dog hits the fence by A6, right beside the number of its row."""
+    key = sheet("--grade", "easy", "--seed", "1464", "--key")
+    panel = pictures.nearest(key.find("yard"), key.text("The failed walk"))
+    [crash], row_number = panel.find("crash"), panel.text("6")
+    assert not any(mark.holds(row_number.center) for mark in crash.marks), "the crash hides row 6"
+
+
+check_crash_beside_label()
 for grade, pinned in FINGERPRINTS.items():
     found = check_all(grade, [*range(USUAL_COUNT), *LARGE_SEEDS, *NO_SPARE_ICE_SEEDS[grade]])
     assert found == pinned, f"some {grade} seed no longer gives the same puzzle: {found}"
