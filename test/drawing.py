@@ -2,7 +2,10 @@
 import functools
 import re
 import xml.etree.ElementTree as xml
+from collections import namedtuple
 from statistics import median
+
+import lettering
 
 # Any other attribute, such as opacity, might hide a mark without this reader noticing.
 ATTRIBUTES = set(
@@ -13,10 +16,27 @@ ATTRIBUTES = set(
 ARGUMENT_COUNTS = {"M": 2, "L": 2, "H": 1, "V": 1, "Q": 4, "A": 7}
 
 
-class Mark:
-    """A shape or a line of text. Its `look` is the same wherever it's put, and at any scale."""
+class Box(namedtuple("Box", "left right top bottom")):
+    def meets(self, other):
+        across = self.left < other.right and other.left < self.right
+        return across and self.top < other.bottom and other.top < self.bottom
 
-    def __init__(self, tag, element, style, points):
+    def holds(self, other):
+        across = self.left <= other.left and other.right <= self.right
+        return across and self.top <= other.top and other.bottom <= self.bottom
+
+    def distance_to(self, point):
+        across, down = [self.left, self.right, point.real], [self.top, self.bottom, point.imag]
+        return abs(point - complex(median(across), median(down)))
+
+
+class Mark:
+    """A shape or a line of text. Its `look` is the same wherever it's put, and at any scale.
+
+    `ink` is the box around its letters, or around the shape and its outline.
+    """
+
+    def __init__(self, tag, element, style, points, scale):
         self.tag, self.style, self.points = tag, style, points
         self.words = element.text
         self.look = (tag, *element.attrib.items())
@@ -24,6 +44,20 @@ class Mark:
         self.left, self.right = min(across), max(across)
         self.top, self.bottom = min(down), max(down)
         self.center = complex(self.left + self.right, self.top + self.bottom) / 2
+        self.outline = scale * float(style.get("stroke-width", 1)) / 2 if "stroke" in style else 0
+        left, right, up, down = (
+            [scale * reach for reach in lettering.reach(self.words, style)]
+            if tag == "text"
+            else [self.outline] * 4
+        )
+        self.ink = Box(self.left - left, self.right + right, self.top - up, self.bottom + down)
+
+    def touches(self, box):
+        if not self.ink.meets(box):
+            return False
+        # A star leaves the corners of its own box empty.
+        radius = max(abs(point - self.center) for point in self.points) + self.outline
+        return self.tag == "text" or box.distance_to(self.center) < radius
 
     def holds(self, point):
         return self.left < point.real < self.right and self.top < point.imag < self.bottom
@@ -44,14 +78,13 @@ class Group:
     def bounds(self):
         across = min(mark.left for mark in self.marks), max(mark.right for mark in self.marks)
         down = min(mark.top for mark in self.marks), max(mark.bottom for mark in self.marks)
-        return across, down
+        return Box(*across, *down)
 
     def distance_to(self, point):
-        across, down = self.bounds
-        return abs(point - complex(median([*across, point.real]), median([*down, point.imag])))
+        return self.bounds.distance_to(point)
 
     def overlaps(self, other):
-        return all(a[0] < b[1] and b[0] < a[1] for a, b in zip(self.bounds, other.bounds))
+        return self.bounds.meets(other.bounds)
 
     def tagged(self, tag):
         return [mark for mark in self.marks if mark.tag == tag]
@@ -124,7 +157,21 @@ def read_element(element, style, origin, across, down):
         marks = [mark for group in groups for mark in group.marks]
         return Group(element.get("class"), marks, groups)
     points = [origin + own.real * across + own.imag * down for own in own_points(tag, element)]
-    return Group(None, [Mark(tag, element, style, points)], [])
+    return Group(None, [Mark(tag, element, style, points, abs(across))], [])
+
+
+def check_legible(text, marks):
+    """Words lie wholly on one plain shape, with nothing else over them or between."""
+    is_under = False
+    for mark in reversed(marks):
+        if mark is text:
+            is_under = True
+        elif mark.touches(text.ink):
+            is_behind = is_under and mark.tag != "text" and mark.ink.holds(text.ink)
+            assert is_behind, f"{text.words!r} runs into {mark.words or 'a ' + mark.tag}"
+            if mark.style["fill"] != "none":
+                return
+    raise AssertionError(f"{text.words!r} is off the page")
 
 
 def read_page(svg):
@@ -134,4 +181,6 @@ def read_page(svg):
     for mark in page.marks:
         assert 0 <= mark.left <= mark.right <= width, "a mark is off the page"
         assert 0 <= mark.top <= mark.bottom <= height, "a mark is off the page"
+    for text in page.tagged("text"):
+        check_legible(text, page.marks)
     return page
