@@ -25,15 +25,16 @@ fn card_number(step: Step, distance: Int, shape: Html) -> Html {
 }
 
 const burst: Html = """
-  <path d="M0-40L9-23L27-30L23-11L41-3L25 8L32 27L12 24L3 41L-8 24L-27 31L-24 11L-41 3L-24-8L-31-27L-11-23Z"
+  <path d="M0-31L7-18L21-23L18-9L32-2L20 6L25 21L9 19L2 32L-6 19L-21 24L-19 9L-32 2L-19-6L-24-21L-9-18Z"
     fill="#ffd83d" stroke="#22303c" stroke-width="3" stroke-linejoin="round"/>
   """
 
-// The line stops at the edge of the square that the dog hit.
+// The line stops at the edge of the square that the dog hit. The burst is a little short of there,
+// to keep clear of the letters and numbers beyond the fence.
 fn crash(step: Step, tail: Int, color: Str) -> Html {
   edge = step.length * square_size - square_size / 2
   line = facing(step.heading, shaft(tail, edge, step.length > 1, color))
-  on_square(step.from, "crash", "{line}{card_number(step, edge, burst)}")
+  on_square(step.from, "crash", "{line}{card_number(step, edge - 10, burst)}")
 }
 
 // A ring marks where the cards run out. With `is_numbered`, the first step of each card that's
