@@ -234,7 +234,16 @@ def check_crash_beside_label():
     assert not any(mark.holds(row_number.center) for mark in crash.marks), "the crash hides row 6"
 
 
+def check_longest_answer():
+    """Chromium makes this answer 527 units wide where the only font is DejaVu Sans."""
+    key = sheet("--grade", "medium", "--seed", "2", "--key")
+    answer = key.text("Card 4 should be REPEAT next 3 cards 2 times.")
+    room = answer.ink._replace(right=answer.left + 527)
+    assert [text for text in key.tagged("text") if text.touches(room)] == [answer], "overprinted"
+
+
 check_crash_beside_label()
+check_longest_answer()
 for grade, pinned in FINGERPRINTS.items():
     found = check_all(grade, [*range(USUAL_COUNT), *LARGE_SEEDS, *NO_SPARE_ICE_SEEDS[grade]])
     assert found == pinned, f"some {grade} seed no longer gives the same puzzle: {found}"
