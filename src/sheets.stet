@@ -53,7 +53,7 @@ fn page(title: Str, made: Puzzle, seed: u64, body: [Html]) -> Text {
     <svg xmlns="http://www.w3.org/2000/svg" width="189mm" height="251mm" viewBox="0 0 840 1116"
       font-family="Arial, Helvetica, sans-serif" fill="{art.ink}">
     <rect width="840" height="1116" fill="#fff"/>
-    {bold(left, 72, 32, title)}{label(right, 70, 14, "{made.grade.name}, seed {seed}", :end)}
+    {bold(left, 72, 30, title)}{label(right, 70, 14, "{made.grade.name}, seed {seed}", :end)}
     {body}{rules_box()}</svg>
 
     """
@@ -102,7 +102,7 @@ pub fn puzzle_sheet(made: Puzzle, seed: u64) -> Text {
     bold(left, 860, 17, "Card number"),
     blank(166, 226, 862),
     bold(238, 860, 17, "should be"),
-    blank(334, 600, 862),
+    blank(334, 570, 862),
     label(right, 860, 13, "It can be a different kind of card.", :end),
   ])
 }
@@ -138,8 +138,8 @@ pub fn key_sheet(made: Puzzle, seed: u64) -> Text {
   at = made.repair.at
   page("Answer Key", made, seed, [
     bold(left, 106, 20, "Card {at + 1} should be {card_picture.name(made.repair.card)}."),
-    label(right, 94, 13, "Each arrow is one step, and dots show a slide.", :end),
-    label(right, 111, 13, "The numbers on a walk are card numbers.", :end),
+    label(right, 123, 13, "Each arrow is one step, and dots show a slide.", :end),
+    label(right, 139, 13, "The numbers on a walk are card numbers.", :end),
     label(middle, 138, 15, "As printed", :middle),
     placed(middle, 168, card_picture.draw(made.printed, at, art.red)),
     label(middle, 294, 15, "Corrected", :middle),
