@@ -12,6 +12,12 @@ test "a sheet names the grade and the seed that make it again" with scenarios {
   })
 }
 
+test "without a seed, each run makes a new puzzle" with scenarios {
+  with_tool(() => {
+    expect Set.of(List.filled_by(3, _ => run_command("").stdout)).size == 3
+  })
+}
+
 test "a wrong option is refused, and nothing is printed" with scenarios {
   arguments = each("--grade expert", "--seed=-1", "--seed 18446744073709551616", "stray", "--key")
   with_tool(() => {
