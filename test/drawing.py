@@ -160,8 +160,15 @@ def read_element(element, style, origin, across, down):
     return Group(None, [Mark(tag, element, style, points, abs(across))], [])
 
 
+def lightness(mark):
+    """Returns how light a mark's fill is on a photocopy, from 0 to 1."""
+    digits = mark.style["fill"][1:]
+    red, green, blue = bytes.fromhex(digits if len(digits) == 6 else "".join(2 * d for d in digits))
+    return (0.3 * red + 0.59 * green + 0.11 * blue) / 255
+
+
 def check_legible(text, marks):
-    """Words lie wholly on one plain shape, with nothing else over them or between."""
+    """Words lie wholly on one much lighter shape, with nothing else over them or between."""
     is_under = False
     for mark in reversed(marks):
         if mark is text:
@@ -170,12 +177,22 @@ def check_legible(text, marks):
             is_behind = is_under and mark.tag != "text" and mark.ink.holds(text.ink)
             assert is_behind, f"{text.words!r} runs into {mark.words or 'a ' + mark.tag}"
             if mark.style["fill"] != "none":
+                assert lightness(mark) - lightness(text) > 0.5, f"{text.words!r} is too faint"
                 return
     raise AssertionError(f"{text.words!r} is off the page")
 
 
+def check_paper(root):
+    """The page is as narrow as A4 and as short as US Letter, less a browser's 0.4-inch margins."""
+    assert root.tag == "{http://www.w3.org/2000/svg}svg", "a browser won't draw this"
+    for side, paper in ("width", 210), ("height", 279.4):
+        millimeters = float(root.get(side).removesuffix("mm"))
+        assert 0.85 * paper < millimeters <= paper - 2 * 10.16, f"the {side} doesn't suit the paper"
+
+
 def read_page(svg):
     root = xml.fromstring(svg)
+    check_paper(root)
     page = read_element(root, {}, 0j, 1 + 0j, 1j)
     _, _, width, height = floats(root.get("viewBox"))
     for mark in page.marks:
