@@ -8,10 +8,15 @@
   that is played, with its slides, however many turns come before it.
 - **What happens when a slide meets an obstacle or the fence?** The dog crashes, as it does on
   grass, so that children have one rule about crashing and not two.
-- **Is it worth changing a few seeds' puzzles to give every yard some ice off the route?** About 1
-  in 1,600 has none, such as easy 1464, medium 3510 and hard 2236. The route's own ice already
-  covers 26% of those yards, which is when the maker stops adding more. In easy 12128, a rock covers
-  the only spare ice. They're still sound puzzles, and mending them would break rule 6, so we don't.
+- **Is it worth changing a few seeds' puzzles to give every yard enough ice off the route?** The
+  maker adds ice until it covers 26% of the yard, and that can go two ways that weren't meant.
+  They're still sound puzzles, and mending them would break rule 6, so we don't. Passing over such
+  seeds when we choose one at random would keep that rule.
+  - About 1 yard in 1,700 has no ice off the route, such as easy 1464, medium 3510 and hard 2236.
+    Nearly always, that's because the route's own ice is already 26%.
+  - The ice stops spreading early if the route and the fence wall it in, as in 1 easy yard in 120,
+    1 medium in 800 and 1 hard in 1,300. Easy 12128 has one square of ice on show, and a rock on its
+    only other.
 
 ## Rules that must always hold
 1. The cards as printed never get the dog to the kennel.

@@ -72,7 +72,7 @@ fn spread_ice(edit yard: Yard, route: Walk, edit rng: Rng) {
   var spare = spare_squares(yard, route)
   var weights = spare.map(_ => 1.0)
   while yard.ice.size * 100 < yard.size * yard.size * ice_percent {
-    chosen = rng.weighted(weights) else return
+    chosen = rng.weighted(weights) else return  // The ice is walled in. See NOTES.md.
     yard.ice.push(spare.remove(chosen))
 
     // Squares with more ice around them freeze sooner, which keeps the ponds round.
