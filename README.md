@@ -47,9 +47,11 @@ The proofs stop before anything is drawn or worded, and they only cover calls th
 - The pictures. test/read_the_sheets.py reads over 300 puzzles back from the shapes in their SVG,
   going by the sheet's legend, and solves them with a dog of its own. It checks each card's paws,
   arrow or bracket against its words, and each key's answer, arrows, numbers and captions against
-  its own walks. It doesn't render a page, so it can't tell whether text fits or a rock looks like
-  one.
-- Each grade's numbers of repeat cards and slides, and the "Other rules" in NOTES.md.
+  its own walks. It doesn't render a page, so it can't tell whether a rock looks like one.
+- That a page fits its paper, and none of its words are covered, crossed or too faint. The script
+  measures them in DejaVu Sans, which is wider than the Arial that the sheets ask for.
+- That the dog starts on grass, each grade's numbers of repeat cards and slides, and the "Other
+  rules" in NOTES.md.
 - That a seed keeps its puzzle. Three are written out in src/maker.tests, and the script has
   fingerprints of the yards, cards and answers of all its puzzles.
 
