@@ -167,7 +167,7 @@ def check_scenery(yard, route, grade, seed):
     scenery = {yard.ground[square] for square in yard.ground.keys() - squares_of(route)}
     assert "rock" in scenery
 
-    # The two ways to have no spare ice are an open question in NOTES.md.
+    # NOTES.md allows just these two ways to have no spare ice.
     is_icy_enough = list(yard.ground.values()).count("ice") >= 0.26 * len(yard.ground)
     rock_covers_pond = (grade, seed) == ("easy", 12128)
     assert "ice" in scenery or is_icy_enough or rock_covers_pond, "the ice gives the route away"
