@@ -5,6 +5,12 @@ import ./yard { Heading, Square, Yard }
 
 pub const square_size = 100
 
+// The size of the fence's labels, in the yard's units.
+const usual_label_size = 26
+
+// Their least size in the page's units, which prints at just over 8 points.
+const min_printed_label_size = 13
+
 table degrees(heading: Heading) -> Int {
   :east  => 0
   :south => 90
@@ -44,7 +50,7 @@ pub fn dog(yard: Yard) -> Html {
   on_square(yard.start, "dog", "{facing(yard.heading, art.pointer)}{art.dog}")
 }
 
-fn fence(size: Int) -> Html {
+fn fence(size: Int, label_size: Int) -> Html {
   side = size * square_size + 16
   var parts = List<Html>()
   parts.push("""
@@ -57,9 +63,12 @@ fn fence(size: Int) -> Html {
     }
   }
 
+  // A larger label grows away from the fence, so that a crash's burst doesn't reach it.
+  (half_width, half_height) = (label_size / 3, label_size.ceil_div(3))
   for line in 0..size {
-    parts.push(art.label(center(line), -26, 26, column_name(line), :middle))
-    parts.push(art.label(-34, center(line) + 9, 26, "{line + 1}", :middle))
+    along = center(line)
+    parts.push(art.label(along, -26, label_size, column_name(line), :middle))
+    parts.push(art.label(-26 - half_width, along + half_height, label_size, "{line + 1}", :middle))
   }
 
   "{parts}"
@@ -69,6 +78,8 @@ fn fence(size: Int) -> Html {
 pub fn draw(yard: Yard, width: Int, overlay: Html) -> Html {
   tiles = yard.squares().map(square => tile(yard, square))
   kennel = on_square(yard.kennel, "kennel", art.kennel)
-  picture: Html = "<g class='yard'>{tiles}{fence(yard.size)}{kennel}{dog(yard)}{overlay}</g>"
-  art.placed(0, 0, picture, F64(width) / F64(yard.size * square_size))
+  side = yard.size * square_size
+  border = fence(yard.size, max(usual_label_size, (min_printed_label_size * side).ceil_div(width)))
+  picture: Html = "<g class='yard'>{tiles}{border}{kennel}{dog(yard)}{overlay}</g>"
+  art.placed(0, 0, picture, F64(width) / F64(side))
 }

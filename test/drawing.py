@@ -33,11 +33,12 @@ class Box(namedtuple("Box", "left right top bottom")):
 class Mark:
     """A shape or a line of text. Its `look` is the same wherever it's put, and at any scale.
 
-    `ink` is the box around its letters, or around the shape and its outline.
+    `ink` is the box around its letters, or around the shape and its outline. `read_page` gives a
+    line of text its `printed_size`, in points.
     """
 
     def __init__(self, tag, element, style, points, scale):
-        self.tag, self.style, self.points = tag, style, points
+        self.tag, self.style, self.points, self.scale = tag, style, points, scale
         self.words = element.text
         self.look = (tag, *element.attrib.items())
         across, down = [point.real for point in points], [point.imag for point in points]
@@ -182,12 +183,16 @@ def check_legible(text, marks):
     raise AssertionError(f"{text.words!r} is off the page")
 
 
+def millimeters(root, side):
+    return float(root.get(side).removesuffix("mm"))
+
+
 def check_paper(root):
     """The page is as narrow as A4 and as short as US Letter, less a browser's 0.4-inch margins."""
     assert root.tag == "{http://www.w3.org/2000/svg}svg", "a browser won't draw this"
     for side, paper in ("width", 210), ("height", 279.4):
-        millimeters = float(root.get(side).removesuffix("mm"))
-        assert 0.85 * paper < millimeters <= paper - 2 * 10.16, f"the {side} doesn't suit the paper"
+        length = millimeters(root, side)
+        assert 0.85 * paper < length <= paper - 2 * 10.16, f"the {side} doesn't suit the paper"
 
 
 def read_page(svg):
@@ -198,6 +203,8 @@ def read_page(svg):
     for mark in page.marks:
         assert 0 <= mark.left <= mark.right <= width, "a mark is off the page"
         assert 0 <= mark.top <= mark.bottom <= height, "a mark is off the page"
+    unit = min(millimeters(root, "width") / width, millimeters(root, "height") / height)
     for text in page.tagged("text"):
         check_legible(text, page.marks)
+        text.printed_size = float(text.style["font-size"]) * text.scale * unit * 72 / 25.4
     return page
