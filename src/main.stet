@@ -18,8 +18,17 @@ Options is cli.Cli {
   grade as "-g --grade", seed as "-s --seed", key as "-k --key"
 }
 
+fn random_seed() -> u64 { u64(Random.below(fresh_seeds)) }
+
+fn random_seed_with_spare_ice(grade: Grade) -> u64 {
+  loop {
+    seed = random_seed()
+    if maker.make(grade, seed).shows_spare_ice() { return seed }
+  }
+}
+
 fn run(options: Options) {
-  seed = options.seed else u64(Random.below(fresh_seeds))
+  seed = options.seed else random_seed_with_spare_ice(options.grade)
   made = maker.make(options.grade, seed)
   sheet = if options.key { sheets.key_sheet(made, seed) } else { sheets.puzzle_sheet(made, seed) }
   io.write_stdout(sheet)

@@ -18,6 +18,12 @@ test "without a seed, each run makes a new puzzle" with scenarios {
   })
 }
 
+test "a random seed passes over a yard that shows no ice off the corrected walk" {
+  (grade, bare_seed) = each((Grade.easy, 1464), (Grade.medium, 3510), (Grade.hard, 2236))
+  for drawn in [bare_seed, bare_seed, 7] { Random.below.answer_next(drawn) }
+  expect random_seed_with_spare_ice(grade) == 7
+}
+
 test "a wrong option is refused, and nothing is printed" with scenarios {
   arguments = each("--grade expert", "--seed=-1", "--seed 18446744073709551616", "stray", "--key")
   with_tool(() => {

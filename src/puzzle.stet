@@ -78,3 +78,9 @@ pub fn Puzzle.corrected_walk(self) -> Walk {
 
   walk.run(@yard, @corrected()) else panic("a repaired puzzle's cards can be played")
 }
+
+// Without any such ice, the yard gives its route away. Ice under a rock doesn't show.
+pub fn Puzzle.shows_spare_ice(self) -> Bool {
+  route = @corrected_walk().squares()
+  @yard.ice.any(square => @yard.ground(square) == :ice and not route.has(square))
+}

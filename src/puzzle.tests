@@ -27,3 +27,14 @@ test "a crash on the first move is only for the easiest grade" {
   puzzle = Puzzle.of(grade, yard_of([">..", "...", "K.."]), [:turn(:left), :step(2)])
   expect (puzzle is not none) == (grade == :easy)
 }
+
+test "ice is only spare if it's off the corrected walk, and not under a rock" {
+  printed: List<Card> = [:step(1), :turn(:left), :step(2)]
+  expect Puzzle.of(:easy, yard_of([">~.", "...", "..K"]), printed)?.shows_spare_ice() == false
+
+  var yard = yard_of([">~.", "...", "~.K"])
+  expect Puzzle.of(:easy, yard, printed)?.shows_spare_ice() == true
+
+  yard.obstacles.push(yard.ice[1])
+  expect Puzzle.of(:easy, yard, printed)?.shows_spare_ice() == false
+}
