@@ -10,6 +10,14 @@ pub type Card =
   | turn(Side)
   | repeat(times: Times, span: Span)  // Plays the next `span` cards `times` times in all.
 
+pub type Kind = step | turn | repeat
+
+pub table kind_of(card: Card) -> Kind {
+  :step(_)      => :step
+  :turn(_)      => :turn
+  :repeat(_, _) => :repeat
+}
+
 // Every card that there is, and so every card that a reader may swap in.
 pub const deck: List<Card> = [
   :step(1),
