@@ -31,7 +31,7 @@ fn run(options: Options) {
   seed = options.seed else random_seed_with_spare_ice(options.grade)
   made = maker.make(options.grade, seed)
   sheet = if options.key { sheets.key_sheet(made, seed) } else { sheets.puzzle_sheet(made, seed) }
-  io.write_stdout(sheet)
+  io.write_stdout(sheet.xml())
 }
 
 fn main() -> u8 {

@@ -35,7 +35,7 @@ test "a wrong option is refused, and nothing is printed" with scenarios {
 test "--key prints the key to the puzzle with that grade and seed" with scenarios {
   made = maker.make(:medium, 7)
   with_tool(() => {
-    expect run_command("-g medium -s 7").stdout == sheets.puzzle_sheet(made, 7)
-    expect run_command("-g medium -s 7 --key").stdout == sheets.key_sheet(made, 7)
+    expect run_command("-g medium -s 7").stdout == sheets.puzzle_sheet(made, 7).xml()
+    expect run_command("-g medium -s 7 --key").stdout == sheets.key_sheet(made, 7).xml()
   })
 }

@@ -48,16 +48,27 @@ fn rules_box() -> Html {
 }
 
 // The page fits inside a browser's usual margins, on both A4 and US Letter.
-fn page(title: Str, made: Puzzle, seed: u64, body: [Html]) -> Text {
-  svg: Html = """
+fn page(title: Str, body: Html) -> Html {
+  """
     <svg xmlns="http://www.w3.org/2000/svg" width="189mm" height="251mm" viewBox="0 0 840 1116"
       font-family="Arial, Helvetica, sans-serif" fill="{art.ink}">
     <rect width="840" height="1116" fill="#fff"/>
-    {bold(left, 72, 30, title)}{label(right, 70, 14, "{made.grade.name}, seed {seed}", :end)}
-    {body}{rules_box()}</svg>
+    {bold(left, 72, 30, title)}{body}</svg>
 
     """
-  svg.xml()
+}
+
+pub fn grade_and_seed(made: Puzzle, seed: u64) -> Text { "{made.grade.name}, seed {seed}" }
+
+pub fn answer(made: Puzzle) -> Text {
+  "Card {made.repair.at + 1} should be {card_picture.name(made.repair.card)}."
+}
+
+// Only a puzzle in a class set has a number.
+fn puzzle_page(title: Str, made: Puzzle, seed: u64, number: Int?, body: [Html]) -> Html {
+  numbering: Html = if number is some(n) { bold(right, 48, 20, "Puzzle {n}", :end) } else { "" }
+  origin = label(right, 70, 14, grade_and_seed(made, seed), :end)
+  page(title, "{numbering}{origin}\n{body}{rules_box()}")
 }
 
 // The example is walked by the same code as the puzzle, so it can't show a different rule.
@@ -90,8 +101,8 @@ fn legend() -> Html {
 
 fn blank(from: Int, to: Int, y: Int) -> Html { "<path d='M{from} {y}H{to}' stroke='{art.ink}'/>" }
 
-pub fn puzzle_sheet(made: Puzzle, seed: u64) -> Text {
-  page("Fix the Robot Dog’s Route", made, seed, [
+pub fn puzzle_sheet(made: Puzzle, seed: u64, number: Int? = none) -> Html {
+  puzzle_page("Fix the Robot Dog’s Route", made, seed, number, [
     label(left, 102, 17, "One card is wrong, so the dog can’t get home."),
     label(left, 124, 17, "Replace it with a new card, so the dog ends at its kennel."),
     label(570, 124, 15, "Name"),
@@ -134,10 +145,10 @@ fn walk_panel(title: Str, yard: Yard, walked: Walk, color: Str) -> Html {
     """
 }
 
-pub fn key_sheet(made: Puzzle, seed: u64) -> Text {
+pub fn key_sheet(made: Puzzle, seed: u64, number: Int? = none) -> Html {
   at = made.repair.at
-  page("Answer Key", made, seed, [
-    bold(left, 106, 20, "Card {at + 1} should be {card_picture.name(made.repair.card)}."),
+  puzzle_page("Answer Key", made, seed, number, [
+    bold(left, 106, 20, answer(made)),
     label(right, 123, 13, "Each arrow is one step, and dots show a slide.", :end),
     label(right, 139, 13, "The numbers on a walk are card numbers.", :end),
     label(middle, 138, 15, "As printed", :middle),

@@ -16,7 +16,7 @@ test "the key says how a walk ends" {
 test "both sheets print the sliding rule, and only the key has the answer" {
   made = Puzzle.of(:easy, yard_of([">~.", "...", "..K"]), [:step(1), :turn(:left), :step(2)])
     else panic("this is a puzzle")
-  (sheet, key) = (puzzle_sheet(made, 0), key_sheet(made, 0))
+  (sheet, key) = (puzzle_sheet(made, 0).xml(), key_sheet(made, 0).xml())
   expect walk.sliding_rule.all(line => sheet.contains(line) and key.contains(line))
   expect key.contains("Card 2 should be TURN RIGHT.")
   expect not sheet.contains("RIGHT") and not sheet.contains(art.red)

@@ -1,0 +1,32 @@
+// What a class set prints and saves. A puzzle's number is its place in `picks`, counting from 1.
+import ./class_set { Pick, Request }
+import ./sheets
+
+pub data File { name: Text, contents: Text }
+
+// The first line has the options that make the set again, and each other has a puzzle's answer.
+pub fn answer_list(request: Request, picks: [Pick]) -> List<Text> {
+  var heading = "Class set: --set {request.counts.text()} --seed {request.first_seed}"
+  if request.fault is some(kind) { heading.add(" --fault {kind.name}") }
+
+  var lines: List<Text> = [heading]
+  for index, pick in picks {
+    origin = sheets.grade_and_seed(pick.puzzle, pick.seed)
+    lines.push("{index + 1}. {origin}: {sheets.answer(pick.puzzle)}")
+  }
+
+  lines
+}
+
+pub fn files(picks: [Pick]) -> List<File> {
+  var made = List<File>()
+  for index, pick in picks {
+    number = index + 1
+    puzzle = sheets.puzzle_sheet(pick.puzzle, pick.seed, number)
+    key = sheets.key_sheet(pick.puzzle, pick.seed, number)
+    made.push(File { name: "puzzle-{number.zero_pad(2)}.svg", contents: puzzle.xml() })
+    made.push(File { name: "key-{number.zero_pad(2)}.svg", contents: key.xml() })
+  }
+
+  made
+}
