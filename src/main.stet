@@ -1,21 +1,41 @@
 import cli
 import io
+import ./cards { Kind }
+import ./class_set { Request }
+import ./counts
 import ./grades { Grade }
+import ./handouts
 import ./maker
+import ./saving
 import ./sheets
 
 // A seed that we choose is short, since someone may have to type it in from the sheet.
 const fresh_seeds = 1_000_000
 
 // Makes a paper coding puzzle with one wrong card, and prints it as an SVG page.
+// With --set, it saves a whole class's puzzles and keys in a folder.
 data Options {
-  grade: Grade = :easy,  // how hard the puzzle is
-  seed: u64?,            // which puzzle to make; without it, a random one
-  key: Bool,             // print the answer key in place of the puzzle
-} where not key or seed is not none, "--key needs the --seed that's printed on the puzzle"
+  grade: Grade?,   // how hard the puzzle is; without it, easy
+  seed: u64?,      // which puzzle to make, or where a set starts; without it, a random one
+  key: Bool,       // print the answer key in place of the puzzle
+  set: Text?,      // make a class set of up to 40, such as easy=10,medium=15,hard=5
+  out: cli.File?,  // the new or empty folder to save the set in
+  fault: Kind?,    // the kind of card that's wrong in every puzzle of the set
+}
+  where set is none or out is not none, "--set needs --out, the folder to save it in",
+    set is none or not key, "--key can't go with --set, which saves all the keys",
+    set is none or grade is none, "--grade can't go with --set, which names its own grades",
+    out is none or set is not none, "--out needs --set",
+    fault is none or set is not none, "--fault needs --set",
+    not key or seed is not none, "--key needs the --seed that's printed on the puzzle"
 
 Options is cli.Cli {
-  grade as "-g --grade", seed as "-s --seed", key as "-k --key"
+  grade as "-g --grade",
+  seed as "-s --seed",
+  key as "-k --key",
+  set as "--set COUNTS",
+  out as "--out FOLDER",
+  fault as "--fault"
 }
 
 fn random_seed() -> u64 { u64(Random.below(fresh_seeds)) }
@@ -27,15 +47,37 @@ fn random_seed_with_spare_ice(grade: Grade) -> u64 {
   }
 }
 
-fn run(options: Options) {
-  seed = options.seed else random_seed_with_spare_ice(options.grade)
-  made = maker.make(options.grade, seed)
+fn print_sheet(options: Options) {
+  grade = options.grade else :easy
+  seed = options.seed else random_seed_with_spare_ice(grade)
+  made = maker.make(grade, seed)
   sheet = if options.key { sheets.key_sheet(made, seed) } else { sheets.puzzle_sheet(made, seed) }
   io.write_stdout(sheet.xml())
 }
 
+fn save_set(request: Request, folder: Path) {
+  picks = class_set.choose(request)
+  saving.save_all(folder, handouts.files(picks))
+  io.write_stdout(handouts.answer_list(request, picks).join("\n") + "\n")
+}
+
+fn run(options: Options) {
+  if options.set is some(set) and options.out is some(out) {
+    first_seed = options.seed else random_seed()
+    save_set(Request { counts: counts.parse(set), first_seed, fault: options.fault }, out.path())
+  } else {
+    print_sheet(options)
+  }
+}
+
 fn main() -> u8 {
   options = cli.read<Options>("robot-dog") catch e { return cli.report(e) }
-  run(options) catch e { return io.report(1, "robot-dog: {e}") }
+  run(options) catch e {
+    return match e {
+      counts.CountsError(wrong) => cli.report(cli.invalid("robot-dog", wrong.message))
+      io.Error(failure) => io.report(1, "robot-dog: {failure}")
+    }
+  }
+
   0
 }

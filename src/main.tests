@@ -1,5 +1,5 @@
 // These tests run the real main on a simulated machine.
-import server/scenarios { run_command }
+import server/scenarios { CommandResult, check_concurrent, main_host, run_command }
 
 fn with_tool(scene: fn()) { scenarios.run(main, autostart: false, scene) }
 
@@ -37,5 +37,162 @@ test "--key prints the key to the puzzle with that grade and seed" with scenario
   with_tool(() => {
     expect run_command("-g medium -s 7").stdout == sheets.puzzle_sheet(made, 7).xml()
     expect run_command("-g medium -s 7 --key").stdout == sheets.key_sheet(made, 7).xml()
+  })
+}
+
+fn saved_files() -> Map<Text, List<u8>> { main_host().edit_disk(disk => copy disk.files) }
+
+fn expect_list(arguments: Str, lines: Str) {
+  expect run_command("{arguments} --out class")
+    == CommandResult { exit_code: 0, stdout: "{lines}\n" }
+}
+
+test "a set is saved and listed, and a second can't go in its folder" with scenarios {
+  with_tool(() => {
+    expect_list(
+      "--set hard=2,easy=4,medium=3 --seed 1",
+      """
+        Class set: --set easy=4,medium=3,hard=2 --seed 1
+        1. easy, seed 2: Card 1 should be TURN RIGHT.
+        2. easy, seed 3: Card 4 should be TURN LEFT.
+        3. easy, seed 1: Card 1 should be TURN RIGHT.
+        4. easy, seed 4: Card 5 should be STEP 3.
+        5. medium, seed 1: Card 4 should be STEP 3.
+        6. medium, seed 4: Card 1 should be REPEAT next 2 cards 2 times.
+        7. medium, seed 5: Card 7 should be STEP 3.
+        8. hard, seed 1: Card 1 should be REPEAT next 2 cards 3 times.
+        9. hard, seed 2: Card 5 should be REPEAT next 3 cards 3 times.
+        """,
+    )
+    saved = saved_files()
+    second = run_command("--set easy=2 --seed 50 --out class")
+    expect second.exit_code == 1 and second.stdout == "" and second.stderr.contains("class")
+    expect saved.has("class/key-09.svg") and saved_files() == saved
+  })
+}
+
+test "a set can have only REPEAT faults" with scenarios {
+  with_tool(() => {
+    expect_list(
+      "--set easy=6 --seed 100 --fault repeat",
+      """
+        Class set: --set easy=6 --seed 100 --fault repeat
+        1. easy, seed 103: Card 2 should be REPEAT next 2 cards 3 times.
+        2. easy, seed 105: Card 3 should be REPEAT next 2 cards 3 times.
+        3. easy, seed 123: Card 2 should be REPEAT next 2 cards 3 times.
+        4. easy, seed 126: Card 1 should be REPEAT next 2 cards 3 times.
+        5. easy, seed 110: Card 3 should be REPEAT next 2 cards 4 times.
+        6. easy, seed 122: Card 1 should be REPEAT next 2 cards 4 times.
+        """,
+    )
+  })
+}
+
+test "a set can have only STEP faults" with scenarios {
+  with_tool(() => {
+    expect_list(
+      "--set easy=4,medium=1 --seed 20 --fault step",
+      """
+        Class set: --set easy=4,medium=1 --seed 20 --fault step
+        1. easy, seed 21: Card 1 should be TURN LEFT.
+        2. easy, seed 20: Card 2 should be STEP 1.
+        3. easy, seed 23: Card 1 should be TURN RIGHT.
+        4. easy, seed 24: Card 3 should be STEP 2.
+        5. medium, seed 21: Card 1 should be TURN LEFT.
+        """,
+    )
+  })
+}
+
+test "a set passes over easy 12, which has the same cards as easy 11" with scenarios {
+  with_tool(() => {
+    expect_list(
+      "--set easy=4 --seed 11",
+      """
+        Class set: --set easy=4 --seed 11
+        1. easy, seed 13: Card 5 should be STEP 2.
+        2. easy, seed 15: Card 1 should be TURN RIGHT.
+        3. easy, seed 11: Card 1 should be TURN LEFT.
+        4. easy, seed 14: Card 2 should be STEP 3.
+        """,
+    )
+  })
+}
+
+test "a set passes over a yard with no spare ice" with scenarios {
+  with_tool(() => {
+    expect_list(
+      "--set easy=4 --seed 1463",
+      """
+        Class set: --set easy=4 --seed 1463
+        1. easy, seed 1466: Card 3 should be STEP 1.
+        2. easy, seed 1467: Card 1 should be REPEAT next 2 cards 4 times.
+        3. easy, seed 1463: Card 4 should be TURN LEFT.
+        4. easy, seed 1465: Card 5 should be STEP 3.
+        """,
+    )
+  })
+}
+
+test "a set goes on from the largest seed to 0" with scenarios {
+  with_tool(() => {
+    expect_list(
+      "--set easy=4 --seed 18446744073709551614",
+      """
+        Class set: --set easy=4 --seed 18446744073709551614
+        1. easy, seed 18446744073709551615: Card 1 should be TURN LEFT.
+        2. easy, seed 0: Card 5 should be STEP 2.
+        3. easy, seed 18446744073709551614: Card 3 should be STEP 2.
+        4. easy, seed 1: Card 1 should be TURN RIGHT.
+        """,
+    )
+  })
+}
+
+test "wrong options for a set say why, and save nothing" with scenarios {
+  (arguments, why) = each(
+    ("--set easy=20,hard=21 --out class", "40 puzzles at most"),
+    ("--set easy=41 --out class", "from 1 to 40"),
+    ("--set easy=0,hard=1 --out class", "from 1 to 40"),
+    ("--set easy=1,easy=1 --out class", "only once"),
+    ("--set expert=1 --out class", "easy, medium or hard"),
+    ("--set easy --out class", "with their counts"),
+    ("--set easy=1", "--set needs --out"),
+    ("--set easy=1 --out class --key", "--key can't go with --set"),
+    ("--set easy=1 --out class --key --seed 1", "--key can't go with --set"),
+    ("--set easy=1 --out class --grade easy", "--grade can't go with --set"),
+    ("--set easy=1 --out class --fault loop", "--fault has to be one of"),
+    ("--out class", "--out needs --set"),
+    ("--fault step", "--fault needs --set"),
+  )
+  with_tool(() => {
+    result = run_command(arguments)
+    expect result.exit_code == 2 and result.stdout == "" and result.stderr.contains(why)
+    expect saved_files().is_empty() and not main_host().edit_disk(disk => disk.folders.has("class"))
+  })
+}
+
+test "without a seed each set is new, and its first line makes it again" with scenarios {
+  with_tool(() => {
+    first = run_command("--set hard=1,easy=2 --fault turn --out first")
+    again = first.stdout.lines()[0].trim_prefix("Class set: ")
+    expect again.words().get(3)?.to_int() is some(seed) and seed < 1_000_000
+    expect run_command("{again} --out again") == first
+    expect run_command("--set hard=1,easy=2 --fault turn --out other").stdout != first.stdout
+  })
+}
+
+test "a set that can't all be saved isn't listed" with scenarios {
+  with_tool(() => {
+    main_host().edit_disk(disk => { disk.free_bytes = 100_000 })
+    result = run_command("--set easy=4 --seed 1 --out class")
+    expect result.exit_code == 1 and result.stdout == "" and result.stderr.contains("class/")
+    expect saved_files().has("class/puzzle-01.svg")
+  })
+}
+
+test "two sets that are saved at once never share a folder" with scenarios {
+  with_tool(() => {
+    check_concurrent("--set easy=1 --seed 1 --out class", "--set easy=2 --seed 50 --out class")
   })
 }
