@@ -18,7 +18,7 @@ pub fn answer_list(request: Request, picks: [Pick]) -> List<Text> {
   lines
 }
 
-pub fn files(picks: [Pick]) -> List<File> {
+pub fn files(request: Request, picks: [Pick]) -> List<File> {
   var made = List<File>()
   for index, pick in picks {
     number = index + 1
@@ -28,5 +28,7 @@ pub fn files(picks: [Pick]) -> List<File> {
     made.push(File { name: "key-{number.zero_pad(2)}.svg", contents: key.xml() })
   }
 
+  list = answer_list(request, picks)
+  made.push(File { name: "answers.svg", contents: sheets.answers_sheet(list[0], list[1..]).xml() })
   made
 }

@@ -14,9 +14,9 @@ test "the list says how to make the set again, and gives each answer" {
 }
 
 test "each puzzle has a sheet and a key, which say its number" {
-  made = files(class_set.choose(small_request()))
+  made = files(small_request(), class_set.choose(small_request()))
   expect made.map(file => file.name)
-    == ["puzzle-01.svg", "key-01.svg", "puzzle-02.svg", "key-02.svg"]
+    == ["puzzle-01.svg", "key-01.svg", "puzzle-02.svg", "key-02.svg", "answers.svg"]
   for file in made[2..4] {
     expect file.contents.contains(">Puzzle 2<") and file.contents.contains(">medium, seed 21<")
   }

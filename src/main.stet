@@ -57,7 +57,7 @@ fn print_sheet(options: Options) {
 
 fn save_set(request: Request, folder: Path) {
   picks = class_set.choose(request)
-  saving.save_all(folder, handouts.files(picks))
+  saving.save_all(folder, handouts.files(request, picks))
   io.write_stdout(handouts.answer_list(request, picks).join("\n") + "\n")
 }
 

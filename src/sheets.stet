@@ -159,3 +159,11 @@ pub fn key_sheet(made: Puzzle, seed: u64, number: Int? = none) -> Html {
     placed(454, 500, walk_panel("The corrected walk", made.yard, made.corrected_walk(), art.green)),
   ])
 }
+
+// There's room for a heading and 40 answers, even with seeds of 20 digits.
+pub fn answers_sheet(heading: Str, answers: [Text]) -> Html {
+  var parts: List<Html> = [label(left, 104, 15, heading), blank(left, right, 120)]
+  for index, line in answers { parts.push(label(left, 150 + 23 * index, 15, line)) }
+
+  page("Answers", "{parts}")
+}

@@ -8,7 +8,7 @@ PLAIN = {
     "ijl": 28, "IJ": 29, " ,.’": 32, "f": 35, "t": 39, "!": 40, "r": 41, "sz": 52, "c": 55, "L": 56,
     "Fk": 58, "vxy": 59, "P": 60, "TYao": 61, "e": 62, "ESbdghnpqu": 63, "0123456789": 64, "K": 66,
     "AV": 68, "BRXZ": 69, "C": 70, "U": 73, "HN": 75, "DG": 77, "OQ": 79, "w": 82, "M": 86, "m": 97,
-    "W": 99,
+    "W": 99, ":": 34, "-": 36, "=": 84,
 }
 BOLD = {
     "ijl": 34, " ": 35, "IJ": 37, ",.’": 38, "f": 44, "!": 46, "t": 48, "r": 49, "z": 58, "c": 59,

@@ -242,9 +242,10 @@ def check_longest_answer():
     assert [text for text in key.tagged("text") if text.touches(room)] == [answer], "overprinted"
 
 
-check_crash_beside_label()
-check_longest_answer()
-for grade, pinned in FINGERPRINTS.items():
-    found = check_all(grade, [*range(USUAL_COUNT), *LARGE_SEEDS, *NO_SPARE_ICE_SEEDS[grade]])
-    assert found == pinned, f"some {grade} seed no longer gives the same puzzle: {found}"
-    check_all(grade, EXTRA_SEEDS)
+if __name__ == "__main__":
+    check_crash_beside_label()
+    check_longest_answer()
+    for grade, pinned in FINGERPRINTS.items():
+        found = check_all(grade, [*range(USUAL_COUNT), *LARGE_SEEDS, *NO_SPARE_ICE_SEEDS[grade]])
+        assert found == pinned, f"some {grade} seed no longer gives the same puzzle: {found}"
+        check_all(grade, EXTRA_SEEDS)

@@ -1,0 +1,89 @@
+#!/usr/bin/env python3
+"""Works out class sets by README.md's rules from single sheets, and compares what's saved."""
+import functools
+import math
+import os
+import re
+import subprocess
+import tempfile
+from collections import namedtuple
+from pathlib import Path
+
+from drawing import read_page
+from read_the_sheets import DECK, GRADES, play, read_puzzle, squares_of
+
+Puzzle = namedtuple("Puzzle", "grade seed printed wrong answer steps has_spare_ice")
+
+
+def run(arguments):
+    return subprocess.check_output([os.environ["PROGRAM"], *arguments]).decode()
+
+
+@functools.cache
+def solve(grade, seed):
+    _, yard, printed = read_puzzle(grade, seed)
+    [(wrong, answer, route)] = [
+        (at, card, walk)
+        for at in range(len(printed))
+        for card in DECK
+        if (walk := play(yard, printed[:at] + [card] + printed[at + 1 :])) and walk.ending == "home"
+    ]
+    scenery = {yard.ground[square] for square in yard.ground.keys() - squares_of(route)}
+    return Puzzle(grade, seed, printed, wrong, answer, len(route.track.arrows), "ice" in scenery)
+
+
+def choose(grade, count, seed, fault):
+    taken = []
+    while len(taken) < count:
+        puzzle, seed = solve(grade, seed), (seed + 1) % 2**64
+        reasons_to_pass = [
+            fault and not puzzle.printed[puzzle.wrong].startswith(fault.upper()),
+            puzzle.printed in [other.printed for other in taken],
+            [other.wrong for other in taken].count(puzzle.wrong) == math.ceil(count / 3),
+            not puzzle.has_spare_ice,
+        ]
+        if not any(reasons_to_pass):
+            taken.append(puzzle)
+    return sorted(taken, key=lambda puzzle: puzzle.steps)
+
+
+def check_numbered(svg, number, puzzle, *options):
+    """The page is the usual one for its grade and seed, with nothing added but its number."""
+    assert read_page(svg).text(f"Puzzle {number}").printed_size >= 12
+    usual = run(["--grade", puzzle.grade, "--seed", str(puzzle.seed), *options])
+    assert re.sub(rf"<g [^<]*<text [^<]*>Puzzle {number}</text>\s*</g>", "", svg) == usual
+
+
+def check_answers(svg, lines):
+    _title, *texts = sorted(read_page(svg).tagged("text"), key=lambda text: text.top)
+    assert [text.words for text in texts] == lines
+    assert all(text.printed_size >= 9 for text in texts), "an answer is too small to read"
+
+
+def check_set(counts, seed, fault=None):
+    grades = [grade for grade in GRADES if grade in counts]
+    puzzles = [puzzle for grade in grades for puzzle in choose(grade, counts[grade], seed, fault)]
+    options = f"--set {','.join(f'{grade}={counts[grade]}' for grade in grades)} --seed {seed}"
+    options += f" --fault {fault}" if fault else ""
+    with tempfile.TemporaryDirectory() as folder:
+        listed = run([*options.split(), "--out", folder])
+        files = {file.name: file.read_text("utf-8") for file in Path(folder).iterdir()}
+
+    lines = [f"Class set: {options}"]
+    for number, puzzle in enumerate(puzzles, 1):
+        answer = f"Card {puzzle.wrong + 1} should be {puzzle.answer}."
+        lines.append(f"{number}. {puzzle.grade}, seed {puzzle.seed}: {answer}")
+        check_numbered(files[f"puzzle-{number:02}.svg"], number, puzzle)
+        check_numbered(files[f"key-{number:02}.svg"], number, puzzle, "--key")
+    assert listed.splitlines() == lines
+    check_answers(files["answers.svg"], lines)
+    assert len(files) == 2 * len(puzzles) + 1
+
+
+check_set({"easy": 1}, 12128)
+check_set({"easy": 12}, 1460, "turn")
+check_set({"easy": 3, "medium": 3, "hard": 3}, 2236, "step")
+check_set({"easy": 40}, 2**64 - 20)
+
+# This has the longest lines that there can be.
+check_set({"easy": 10, "medium": 15, "hard": 15}, 10**19, "repeat")
