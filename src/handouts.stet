@@ -1,4 +1,5 @@
 // What a class set prints and saves. A puzzle's number is its place in `picks`, counting from 1.
+import markup
 import ./class_set { Pick, Request }
 import ./sheets
 
@@ -18,17 +19,24 @@ pub fn answer_list(request: Request, picks: [Pick]) -> List<Text> {
   lines
 }
 
+fn svg_file(stem: Str, page: Html) -> File { File { name: "{stem}.svg", contents: page.xml() } }
+
 pub fn files(request: Request, picks: [Pick]) -> List<File> {
-  var made = List<File>()
+  list = answer_list(request, picks)
+  answers = sheets.answers_sheet(list[0], list[1..])
+  var made = List<File>(), puzzles = List<Html>(), keys: List<Html> = [answers]
   for index, pick in picks {
     number = index + 1
     puzzle = sheets.puzzle_sheet(pick.puzzle, pick.seed, number)
     key = sheets.key_sheet(pick.puzzle, pick.seed, number)
-    made.push(File { name: "puzzle-{number.zero_pad(2)}.svg", contents: puzzle.xml() })
-    made.push(File { name: "key-{number.zero_pad(2)}.svg", contents: key.xml() })
+    made.push(svg_file("puzzle-{number.zero_pad(2)}", puzzle))
+    made.push(svg_file("key-{number.zero_pad(2)}", key))
+    puzzles.push(puzzle)
+    keys.push(key)
   }
 
-  list = answer_list(request, picks)
-  made.push(File { name: "answers.svg", contents: sheets.answers_sheet(list[0], list[1..]).xml() })
+  made.push(svg_file("answers", answers))
+  made.push(File { name: "puzzles.html", contents: sheets.booklet("Puzzles", puzzles).text() })
+  made.push(File { name: "keys.html", contents: sheets.booklet("Answer keys", keys).text() })
   made
 }

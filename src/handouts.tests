@@ -15,8 +15,9 @@ test "the list says how to make the set again, and gives each answer" {
 
 test "each puzzle has a sheet and a key, which say its number" {
   made = files(small_request(), class_set.choose(small_request()))
-  expect made.map(file => file.name)
-    == ["puzzle-01.svg", "key-01.svg", "puzzle-02.svg", "key-02.svg", "answers.svg"]
+  expect made[..4].map(file => file.name)
+    == ["puzzle-01.svg", "key-01.svg", "puzzle-02.svg", "key-02.svg"]
+  expect made[4..].map(file => file.name) == ["answers.svg", "puzzles.html", "keys.html"]
   for file in made[2..4] {
     expect file.contents.contains(">Puzzle 2<") and file.contents.contains(">medium, seed 21<")
   }

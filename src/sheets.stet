@@ -167,3 +167,21 @@ pub fn answers_sheet(heading: Str, answers: [Text]) -> Html {
 
   page("Answers", "{parts}")
 }
+
+// Puts pages in one HTML file, each on its own sheet of paper. The margins leave just room for a
+// page on A4, so that a browser doesn't shrink it.
+pub fn booklet(title: Str, pages: [Html]) -> Html {
+  """
+    <!doctype html>
+    <html lang="en"><head><meta charset="utf-8"><title>{title}</title>
+    <style>
+    @page \{ margin: 10mm }
+    body \{ margin: 0 }
+    svg \{ display: block; margin: 0 auto; break-inside: avoid }
+    svg + svg \{ break-before: page }
+    </style></head>
+    <body>
+    {pages}</body></html>
+
+    """
+}

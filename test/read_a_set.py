@@ -60,6 +60,12 @@ def check_answers(svg, lines):
     assert all(text.printed_size >= 9 for text in texts), "an answer is too small to read"
 
 
+def check_booklet(html, pages):
+    assert html.startswith("<!doctype html>") and '<meta charset="utf-8">' in html
+    assert html.endswith(f"<body>\n{''.join(pages)}</body></html>\n")
+    assert not re.search(r"src=|href=|url\(|@import", html), "it needs another file"
+
+
 def check_set(counts, seed, fault=None):
     grades = [grade for grade in GRADES if grade in counts]
     puzzles = [puzzle for grade in grades for puzzle in choose(grade, counts[grade], seed, fault)]
@@ -77,7 +83,14 @@ def check_set(counts, seed, fault=None):
         check_numbered(files[f"key-{number:02}.svg"], number, puzzle, "--key")
     assert listed.splitlines() == lines
     check_answers(files["answers.svg"], lines)
-    assert len(files) == 2 * len(puzzles) + 1
+    assert len(files) == 2 * len(puzzles) + 3
+
+    def pages(prefix):
+        return [files[name] for name in sorted(files) if name.startswith(prefix)]
+
+    check_booklet(files["puzzles.html"], pages("puzzle-"))
+    check_booklet(files["keys.html"], pages("answers") + pages("key-"))
+    assert not re.search(r"(?i)answer|--fault|card \d+ should", files["puzzles.html"])
 
 
 check_set({"easy": 1}, 12128)
