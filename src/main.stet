@@ -9,6 +9,9 @@ import ./maker
 import ./saving
 import ./sheets
 
+// The only way that the program writes a file fails if the name is taken.
+claim never uses files except [io.make_folders, io.list_names, io.save_new]
+
 // A seed that we choose is short, since someone may have to type it in from the sheet.
 const fresh_seeds = 1_000_000
 
@@ -48,6 +51,10 @@ fn random_seed_with_spare_ice(grade: Grade) -> u64 {
 }
 
 fn print_sheet(options: Options) {
+  claim before sheets.puzzle_sheet(drawn, _, _) {
+    options.seed is not none or drawn.shows_spare_ice()
+  }
+
   grade = options.grade else :easy
   seed = options.seed else random_seed_with_spare_ice(grade)
   made = maker.make(grade, seed)
@@ -56,6 +63,8 @@ fn print_sheet(options: Options) {
 }
 
 fn save_set(request: Request, folder: Path) {
+  claim before io.write_stdout(_) { saving.save_all returned _ }
+
   picks = class_set.choose(request)
   saving.save_all(folder, handouts.files(request, picks))
   io.write_stdout(handouts.answer_list(request, picks).join("\n") + "\n")
