@@ -19,6 +19,38 @@ Open a page in a browser and print it, on A4 or US Letter. The rules are on ever
 
 It exits with 2 for a wrong option, and with 1 if the page can't be written.
 
+## A class set
+
+    tmp/main --set easy=10,medium=15,hard=5 --out FOLDER [--seed N] [--fault step|turn|repeat]
+
+`--set` names one to three grades, each once, and asks for 40 puzzles at most. It can't go with
+`--grade` or `--key`. With `--fault`, every wrong card is of that kind, as printed. It saves:
+
+| File | What it holds |
+|-|-|
+| `puzzles.html` | All the puzzle sheets in order, and no answers |
+| `keys.html` | The answers page, and then all the keys in order |
+| `answers.svg` | The list below, on one page |
+| `puzzle-01.svg`, `key-01.svg` and so on | The usual pages, each with its puzzle's number |
+
+Each HTML file needs no other file, and prints one sheet to a page. FOLDER is made if it's missing.
+If it's a file or holds anything, the command changes nothing and exits with 1. A failed save exits
+with 1 too. Once all is saved, it prints a list, whose first line makes the same set again:
+
+    Class set: --set easy=1,medium=1 --seed 20 --fault step
+    1. easy, seed 20: Card 2 should be STEP 1.
+    2. medium, seed 21: Card 1 should be TURN LEFT.
+
+Each grade tries seeds upward from `--seed`, or else from one random start below 1,000,000. After
+the largest seed comes 0. It takes each seed's usual puzzle, but passes over one if:
+- its wrong card isn't of the kind that `--fault` asks for;
+- its printed cards are those of a puzzle already taken;
+- its wrong card's number is already the answer for a third of the grade's count, rounded up; or
+- it shows no ice off the corrected walk.
+
+The puzzles are numbered from easy to hard. Within a grade, those with the fewest steps on the
+corrected walk come first, and ties stay in the order found.
+
 ## How sure it is
 **Proved, for any yard and any row of cards** (src/cards.stet, src/yard.stet and src/walk.stet):
 - A row can be played just when no REPEAT holds another or reaches past the last card. It's played
@@ -38,6 +70,14 @@ fail, the key's replacement works and no other does, the way home has a slide, a
 puzzle crashes on its first move. It's proved that no puzzle skips these checks, and that they cover
 each of the 14 cards in every place.
 
+**Proved, for every class set** (src/class_set.stet, src/saving.stet and src/main.stet):
+- The puzzles chosen have just the counts and the kind of fault asked for, and no two have the same
+  cards. No card number is the answer for more than a third of a grade, rounded up.
+- Each is the puzzle that the maker gives for its grade and seed.
+- Files are only written by a call that refuses a name that's taken, so none is overwritten. (On
+  some shared folders, that call can miss a file that another program makes at the same moment.)
+- The list isn't printed unless every save succeeded.
+
 The proofs stop before anything is drawn or worded, and they only cover calls that return.
 
 **Only tested:**
@@ -54,6 +94,12 @@ The proofs stop before anything is drawn or worded, and they only cover calls th
   rules" in NOTES.md.
 - That a seed keeps its puzzle. Three are written out in src/maker.tests, and the script has
   fingerprints of the yards, cards and answers of all its puzzles.
+- Reading a set's options, that its search finds enough puzzles, and which seeds it takes, in what
+  order. test/read_a_set.py works out five sets from single sheets, by the rules above. It checks
+  that a number means the same puzzle in every file and in the list, and that 40 answers fit a page.
+- That a folder which holds anything is left alone, and two runs at once never share one.
+- That the HTML files print one sheet to a page. test/print_a_set.py counts Chromium's pages for a
+  set of 40, on A4 and US Letter. No other browser is tried.
 
-The script needs python3. To read 1,500 seeds of each grade, run
-`PROGRAM=tmp/main test/read_the_sheets.py 1500`.
+The scripts need python3, and the one that prints is skipped without chromium. To read 1,500 seeds
+of each grade, run `PROGRAM=tmp/main test/read_the_sheets.py 1500`.
