@@ -1,7 +1,9 @@
 # Notes
 
 ## Open questions about the spec
-None.
+- Does "every rock that it can" include a rock whose only job is to stop another replacement from
+  crashing on the kennel? It's taken not to, since a child could fairly say that the dog got home.
+  That keeps a rock in about 1 plain yard in 16.
 
 ## Rules that must always hold
 1. The cards as printed never get the dog to the kennel.
@@ -17,6 +19,8 @@ None.
 8. A set has just the counts and the kind of fault asked for, and no two sheets with the same cards.
    No card number is the answer for more than a third of a grade's sheets, rounded up.
 9. Saving a set never overwrites a file.
+10. A plain sheet and its key show the same yard. The cards, the dog, the kennel, the ice that
+    shows, the answer and both walks are those of the usual puzzle for that grade and seed.
 
 ## Other rules
 - A replacement is any of the 14 cards that the sheet's rules allow, of the same kind or another.
@@ -27,8 +31,15 @@ None.
 - Neither walk goes between the same two squares twice, though it may cross itself.
 - Neither row of cards plays two turns or three step cards in a row, or ends on a turn, so the wrong
   card can't be spotted without following the dog.
-- Some ice and rocks are only scenery, so that the yard doesn't give the route away. Every yard has
-  a rock off the route.
+- Some ice and rocks are only scenery, so that the yard doesn't give the route away. Every usual
+  yard has a rock off the route. A plain one may have no rock at all.
+- A plain yard keeps the fewest rocks that it can. The one that the failed walk hits stays, and so do
+  enough to stop every other replacement from ending on the kennel or crashing on it. If there's a
+  choice, the rocks that come first in reading order stay.
+- A cleared rock leaves grass, even if there was ice under it.
+- The top corner of a plain sheet or key reads like "easy, seed 500, plain".
+- A plain set takes the usual set's seeds, in the same order. Only the first line of its list
+  differs, by ending with ` --plain`.
 - The maker adds ice until it covers 26% of the yard. A yard can be short of ice off the route for
   two known causes, and such a seed keeps its puzzle:
   - The route's own ice is already 26%, as in easy 1464, medium 3510 and hard 2236.
