@@ -15,7 +15,7 @@ const yards_per_program = 40
 
 // Returns the walks of the other swaps that leave the dog at the kennel. That includes those that
 // crash there, since a child could fairly say that the dog got home.
-fn rival_walks(yard: Yard, printed: [Card], repair: Swap) -> List<Walk> {
+pub fn rival_walks(yard: Yard, printed: [Card], repair: Swap) -> List<Walk> {
   all_swaps(printed.size)
     .filter(change => change != repair)
     .filter_map(change => walk.run(yard, swapped(printed, change)))

@@ -10,6 +10,7 @@ pub type Puzzle {
   pub readonly yard: Yard,
   pub readonly printed: List<Card>,
   pub readonly repair: Swap,
+  pub readonly is_plain: Bool,  // The yard has been cleared of the rocks that it doesn't need.
 }
   // The printed program fails.
   claim not gets_home(@yard, @printed)
@@ -43,9 +44,12 @@ pub fn all_swaps(places: Size) -> List<Swap> {
 }
 
 // Returns none unless these keep all of a Puzzle's rules.
-pub fn Puzzle.of(grade: Grade, yard: Yard, printed: [Card]) -> Puzzle? {
+pub fn Puzzle.of(grade: Grade, yard: Yard, printed: [Card], is_plain: Bool = false) -> Puzzle? {
   claim if result is some(made) {
-    made.grade == grade and made.yard == yard and made.printed == printed
+    made.grade == grade
+      and made.yard == yard
+      and made.printed == printed
+      and made.is_plain == is_plain
   }
 
   failed = try walk.run(yard, printed)
@@ -54,7 +58,7 @@ pub fn Puzzle.of(grade: Grade, yard: Yard, printed: [Card]) -> Puzzle? {
 
   repairs = all_swaps(printed.size).filter(change => is_repair(yard, printed, change))
   [repair] = repairs else return none
-  Puzzle { grade, yard, printed, repair }
+  Puzzle { grade, yard, printed, repair, is_plain }
 }
 
 pub fn Puzzle.corrected(self) -> List<Card> { swapped(@printed, @repair) }
