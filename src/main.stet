@@ -2,6 +2,7 @@ import cli
 import io
 import ./cards { Kind }
 import ./class_set { Request }
+import ./clearing
 import ./counts
 import ./grades { Grade }
 import ./handouts
@@ -21,6 +22,7 @@ data Options {
   grade: Grade?,   // how hard the puzzle is; without it, easy
   seed: u64?,      // which puzzle to make, or where a set starts; without it, a random one
   key: Bool,       // print the answer key in place of the puzzle
+  plain: Bool,     // clear away every rock that the puzzle doesn't need
   set: Text?,      // make a class set of up to 40, such as easy=10,medium=15,hard=5
   out: cli.File?,  // the new or empty folder to save the set in
   fault: Kind?,    // the kind of card that's wrong in every puzzle of the set
@@ -57,7 +59,8 @@ fn print_sheet(options: Options) {
 
   grade = options.grade else :easy
   seed = options.seed else random_seed_with_spare_ice(grade)
-  made = maker.make(grade, seed)
+  usual = maker.make(grade, seed)
+  made = if options.plain { clearing.make_plain(usual) } else { usual }
   sheet = if options.key { sheets.key_sheet(made, seed) } else { sheets.puzzle_sheet(made, seed) }
   io.write_stdout(sheet.xml())
 }

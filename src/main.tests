@@ -40,6 +40,23 @@ test "--key prints the key to the puzzle with that grade and seed" with scenario
   })
 }
 
+test "a plain sheet and its key say so, and name the seed that makes them again" with scenarios {
+  with_tool(() => {
+    first = run_command("--plain")
+    (_, some(rest)) = first.stdout.cut_text(">easy, seed ") else panic("the sheet has no seed")
+    seed = rest.cut_text(", plain<").0
+    expect run_command("--seed {seed} --plain") == first
+    expect run_command("--seed {seed} --plain --key").stdout.contains(">easy, seed {seed}, plain<")
+  })
+}
+
+test "a plain key needs a seed too" with scenarios {
+  with_tool(() => {
+    result = run_command("--plain --key")
+    expect result.exit_code == 2 and result.stdout == "" and result.stderr.contains("--seed")
+  })
+}
+
 fn saved_files() -> Map<Text, List<u8>> { main_host().edit_disk(disk => copy disk.files) }
 
 fn expect_list(arguments: Str, lines: Str) {

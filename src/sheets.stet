@@ -12,6 +12,9 @@ const left = 44
 const middle = 420
 const right = 796
 
+// This many fit beside the title, at their usual size.
+const max_origin_letters = 36
+
 // These have to allow just the deck's cards, since any other card might be a second repair.
 const rules: List<(Text, List<Text>)> = [
   ("STEP", ["Take 1, 2 or 3 steps forward. A step goes to the next square."]),
@@ -64,11 +67,18 @@ pub fn answer(made: Puzzle) -> Text {
   "Card {made.repair.at + 1} should be {card_picture.name(made.repair.card)}."
 }
 
+fn origin_label(made: Puzzle, seed: u64) -> Html {
+  words = grade_and_seed(made, seed) + if made.is_plain { ", plain" } else { "" }
+
+  // A plain sheet with a very long seed needs smaller letters, to keep clear of the title.
+  size = if words.size > max_origin_letters { 13 } else { 14 }
+  label(right, 70, size, words, :end)
+}
+
 // Only a puzzle in a class set has a number.
 fn puzzle_page(title: Str, made: Puzzle, seed: u64, number: Int?, body: [Html]) -> Html {
   numbering: Html = if number is some(n) { bold(right, 48, 20, "Puzzle {n}", :end) } else { "" }
-  origin = label(right, 70, 14, grade_and_seed(made, seed), :end)
-  page(title, "{numbering}{origin}\n{body}{rules_box()}")
+  page(title, "{numbering}{origin_label(made, seed)}\n{body}{rules_box()}")
 }
 
 // The example is walked by the same code as the puzzle, so it can't show a different rule.

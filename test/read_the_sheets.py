@@ -120,16 +120,20 @@ def sheet(*arguments):
     return page
 
 
-def check_words(page, notes, grade, seed):
+def options(grade, seed, is_plain):
+    return ["--grade", grade, "--seed", str(seed)] + ["--plain"] * is_plain
+
+
+def check_words(page, notes, grade, seed, is_plain):
     words = " ".join(text.words for text in page.tagged("text"))
     assert words.endswith(" ".join(RULES.split())), "these aren't the rules that the dog follows"
-    for note in notes + [f" {grade}, seed {seed} "]:
+    for note in notes + [f" {grade}, seed {seed}{', plain' * is_plain} "]:
         assert note in words, note
 
 
-def read_puzzle(grade, seed):
-    page = sheet("--grade", grade, "--seed", str(seed))
-    check_words(page, PUZZLE_NOTES, grade, seed)
+def read_puzzle(grade, seed, is_plain=False):
+    page = sheet(*options(grade, seed, is_plain))
+    check_words(page, PUZZLE_NOTES, grade, seed, is_plain)
     [yard], [row], legend = page.find("yard"), page.find("program"), pictures.read_legend(page)
     assert pictures.outlined_cards(row) == [], "the puzzle gives its answer away"
     assert pictures.read_track(yard) == Track([], []), "the puzzle gives its route away"
@@ -173,30 +177,36 @@ def check_scenery(yard, route, grade, seed):
     assert "ice" in scenery or is_icy_enough or rock_covers_pond, "the ice gives the route away"
 
 
-def check(grade, seed):
-    """Returns the puzzle and its answer as a line of text."""
-    legend, yard, printed = read_puzzle(grade, seed)
-    failed = play(yard, printed)
-    assert failed and failed.ending != "home"
-    assert grade == "easy" or (failed.ending, failed.moves) != ("crash", 1)
-
+def swaps_to_kennel(yard, printed):
+    """A child might count a crash on the kennel as getting home, so those are listed too."""
     swaps = [
         (at, printed[:at] + [card] + printed[at + 1 :])
         for at in range(len(printed))
         for card in DECK
     ]
     tries = [(at, cards, walk) for at, cards in swaps if (walk := play(yard, cards))]
-    # A child might count a crash on the kennel as getting home, so there mustn't be one.
-    [(at, corrected, route)] = [tried for tried in tries if tried[2].stop == yard.kennel]
+    return [tried for tried in tries if tried[2].stop == yard.kennel]
+
+
+def check(grade, seed, is_plain=False):
+    """Returns the puzzle and its answer as a line of text."""
+    legend, yard, printed = read_puzzle(grade, seed, is_plain)
+    failed = play(yard, printed)
+    assert failed and failed.ending != "home"
+    assert grade == "easy" or (failed.ending, failed.moves) != ("crash", 1)
+
+    [(at, corrected, route)] = swaps_to_kennel(yard, printed)
     assert route.ending == "home"
     assert sum(arrow.is_dotted for arrow in route.track.arrows) >= GRADES[grade].min_slides
     for cards, walk in (printed, failed), (corrected, route):
         check_row(grade, cards)
         check_walk(yard, walk)
-    check_scenery(yard, route, grade, seed)
+    if not is_plain:
+        check_scenery(yard, route, grade, seed)
 
-    key = sheet("--grade", grade, "--seed", str(seed), "--key")
-    check_words(key, KEY_NOTES + [f"Card {at + 1} should be {corrected[at]}."], grade, seed)
+    key = sheet(*options(grade, seed, is_plain), "--key")
+    answer = f"Card {at + 1} should be {corrected[at]}."
+    check_words(key, KEY_NOTES + [answer], grade, seed, is_plain)
     rows, panels = key.find("program"), key.find("yard")
     assert len(rows) == len(panels) == 2
     for title, cards in ("As printed", printed), ("Corrected", corrected):
