@@ -1,6 +1,7 @@
 // What a class set prints and saves. A puzzle's number is its place in `picks`, counting from 1.
 import markup
 import ./class_set { Pick, Request }
+import ./clearing
 import ./sheets
 
 pub data File { name: Text, contents: Text }
@@ -9,6 +10,7 @@ pub data File { name: Text, contents: Text }
 pub fn answer_list(request: Request, picks: [Pick]) -> List<Text> {
   var heading = "Class set: --set {request.counts.text()} --seed {request.first_seed}"
   if request.fault is some(kind) { heading.add(" --fault {kind.name}") }
+  if request.is_plain { heading.add(" --plain") }
 
   var lines: List<Text> = [heading]
   for index, pick in picks {
@@ -27,8 +29,9 @@ pub fn files(request: Request, picks: [Pick]) -> List<File> {
   var made = List<File>(), puzzles = List<Html>(), keys: List<Html> = [answers]
   for index, pick in picks {
     number = index + 1
-    puzzle = sheets.puzzle_sheet(pick.puzzle, pick.seed, number)
-    key = sheets.key_sheet(pick.puzzle, pick.seed, number)
+    shown = if request.is_plain { clearing.make_plain(pick.puzzle) } else { pick.puzzle }
+    puzzle = sheets.puzzle_sheet(shown, pick.seed, number)
+    key = sheets.key_sheet(shown, pick.seed, number)
     made.push(svg_file("puzzle-{number.zero_pad(2)}", puzzle))
     made.push(svg_file("key-{number.zero_pad(2)}", key))
     puzzles.push(puzzle)

@@ -76,7 +76,14 @@ fn save_set(request: Request, folder: Path) {
 fn run(options: Options) {
   if options.set is some(set) and options.out is some(out) {
     first_seed = options.seed else random_seed()
-    save_set(Request { counts: counts.parse(set), first_seed, fault: options.fault }, out.path())
+    request = Request {
+      counts: counts.parse(set),
+      first_seed,
+      fault: options.fault,
+      is_plain: options.plain,
+    }
+
+    save_set(request, out.path())
   } else {
     print_sheet(options)
   }

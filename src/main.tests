@@ -166,6 +166,43 @@ test "a set goes on from the largest seed to 0" with scenarios {
   })
 }
 
+test "a plain set has the usual set's seeds, and can't go in its folder" with scenarios {
+  answers = """
+    1. easy, seed 503: Card 4 should be TURN LEFT.
+    2. easy, seed 500: Card 1 should be TURN RIGHT.
+    3. easy, seed 501: Card 2 should be STEP 1.
+    """
+  with_tool(() => {
+    expect_list(
+      "--set easy=3 --seed 500 --plain",
+      "Class set: --set easy=3 --seed 500 --plain\n{answers}",
+    )
+    expect run_command("--set easy=3 --seed 500 --out usual")
+      == CommandResult { exit_code: 0, stdout: "Class set: --set easy=3 --seed 500\n{answers}\n" }
+
+    saved = saved_files()
+    refused = run_command("--set easy=3 --seed 500 --plain --out usual")
+    expect refused.exit_code == 1 and refused.stdout == "" and refused.stderr.contains("usual")
+    expect saved_files() == saved
+  })
+}
+
+test "a plain set's first line ends with --plain, after any --fault" with scenarios {
+  with_tool(() => {
+    expect_list(
+      "--plain --set hard=1,easy=2,medium=2 --fault turn --seed 60",
+      """
+        Class set: --set easy=2,medium=2,hard=1 --seed 60 --fault turn --plain
+        1. easy, seed 60: Card 3 should be TURN LEFT.
+        2. easy, seed 64: Card 1 should be TURN RIGHT.
+        3. medium, seed 62: Card 4 should be TURN LEFT.
+        4. medium, seed 71: Card 3 should be TURN LEFT.
+        5. hard, seed 60: Card 9 should be TURN LEFT.
+        """,
+    )
+  })
+}
+
 test "wrong options for a set say why, and save nothing" with scenarios {
   (arguments, why) = each(
     ("--set easy=20,hard=21 --out class", "40 puzzles at most"),

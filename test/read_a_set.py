@@ -48,7 +48,7 @@ def choose(grade, count, seed, fault):
 
 
 def check_numbered(svg, number, puzzle, *options):
-    """The page is the usual one for its grade and seed, with nothing added but its number."""
+    """The page is the single one for its grade and seed, with nothing added but its number."""
     assert read_page(svg).text(f"Puzzle {number}").printed_size >= 12
     usual = run(["--grade", puzzle.grade, "--seed", str(puzzle.seed), *options])
     assert re.sub(rf"<g [^<]*<text [^<]*>Puzzle {number}</text>\s*</g>", "", svg) == usual
@@ -66,21 +66,22 @@ def check_booklet(html, pages):
     assert not re.search(r"src=|href=|url\(|@import", html), "it needs another file"
 
 
-def check_set(counts, seed, fault=None):
+def check_set(counts, seed, fault=None, is_plain=False):
     grades = [grade for grade in GRADES if grade in counts]
     puzzles = [puzzle for grade in grades for puzzle in choose(grade, counts[grade], seed, fault)]
     options = f"--set {','.join(f'{grade}={counts[grade]}' for grade in grades)} --seed {seed}"
     options += f" --fault {fault}" if fault else ""
+    options += " --plain" if is_plain else ""
     with tempfile.TemporaryDirectory() as folder:
         listed = run([*options.split(), "--out", folder])
         files = {file.name: file.read_text("utf-8") for file in Path(folder).iterdir()}
 
-    lines = [f"Class set: {options}"]
+    lines, style = [f"Class set: {options}"], ["--plain"] * is_plain
     for number, puzzle in enumerate(puzzles, 1):
         answer = f"Card {puzzle.wrong + 1} should be {puzzle.answer}."
         lines.append(f"{number}. {puzzle.grade}, seed {puzzle.seed}: {answer}")
-        check_numbered(files[f"puzzle-{number:02}.svg"], number, puzzle)
-        check_numbered(files[f"key-{number:02}.svg"], number, puzzle, "--key")
+        check_numbered(files[f"puzzle-{number:02}.svg"], number, puzzle, *style)
+        check_numbered(files[f"key-{number:02}.svg"], number, puzzle, *style, "--key")
     assert listed.splitlines() == lines
     check_answers(files["answers.svg"], lines)
     assert len(files) == 2 * len(puzzles) + 3
@@ -97,6 +98,8 @@ check_set({"easy": 1}, 12128)
 check_set({"easy": 12}, 1460, "turn")
 check_set({"easy": 3, "medium": 3, "hard": 3}, 2236, "step")
 check_set({"easy": 40}, 2**64 - 20)
+check_set({"easy": 4, "medium": 3, "hard": 3}, 12127, is_plain=True)
 
-# This has the longest lines that there can be.
+# These have the longest lines that there can be.
 check_set({"easy": 10, "medium": 15, "hard": 15}, 10**19, "repeat")
+check_set({"easy": 10, "medium": 15, "hard": 15}, 10**19, "repeat", is_plain=True)
