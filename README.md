@@ -19,9 +19,20 @@ Open a page in a browser and print it, on A4 or US Letter. The rules are on ever
 
 It exits with 2 for a wrong option, and with 1 if the page can't be written.
 
+## A plainer yard
+
+    tmp/main --seed 500 --plain > puzzle.svg
+    tmp/main --seed 500 --plain --key > key.svg
+
+`--plain` turns every rock that it can into grass, in any grade. A rock stays only if the failed
+walk hits it, or if it's needed to stop another replacement from ending on the kennel or crashing
+on it. Over half of all plain yards have no rock. The cards, the dog, the kennel, the ice that
+shows, the answer and both walks are the usual ones. The top corner reads "easy, seed 500, plain".
+
 ## A class set
 
     tmp/main --set easy=10,medium=15,hard=5 --out FOLDER [--seed N] [--fault step|turn|repeat]
+        [--plain]
 
 `--set` names one to three grades, each once, and asks for 40 puzzles at most. It can't go with
 `--grade` or `--key`. With `--fault`, every wrong card is of that kind, as printed. It saves:
@@ -51,6 +62,9 @@ the largest seed comes 0. It takes each seed's usual puzzle, but passes over one
 The puzzles are numbered from easy to hard. Within a grade, those with the fewest steps on the
 corrected walk come first, and ties stay in the order found.
 
+With `--plain`, a set takes the same seeds in the same order. All its sheets and keys are plain, and
+the first line of its list ends with `--plain`.
+
 ## How sure it is
 **Proved, for any yard and any row of cards** (src/cards.stet, src/yard.stet and src/walk.stet):
 - A row can be played just when no REPEAT holds another or reaches past the last card. It's played
@@ -70,10 +84,15 @@ fail, the key's replacement works and no other does, the way home has a slide, a
 puzzle crashes on its first move. It's proved that no puzzle skips these checks, and that they cover
 each of the 14 cards in every place.
 
+**Proved, for every plain puzzle** (src/clearing.stet): it has the usual puzzle's cards, answer and
+corrected walk, and its yard differs only in that some rocks are grass. It goes through the checks
+above again, so it has just one repair. That its failed walk is the usual one is checked as it's
+made, and it's proved that none skips that check.
+
 **Proved, for every class set** (src/class_set.stet, src/saving.stet and src/main.stet):
 - The puzzles chosen have just the counts and the kind of fault asked for, and no two have the same
   cards. No card number is the answer for more than a third of a grade, rounded up.
-- Each is the puzzle that the maker gives for its grade and seed.
+- Each is the puzzle that the maker gives for its grade and seed, before any rocks are cleared.
 - Files are only written by a call that refuses a name that's taken, so none is overwritten. (On
   some shared folders, that call can miss a file that another program makes at the same moment.)
 - The list isn't printed unless every save succeeded.
@@ -94,9 +113,13 @@ The proofs stop before anything is drawn or worded, and they only cover calls th
   rules" in NOTES.md.
 - That a seed keeps its puzzle. Three are written out in src/maker.tests, and the script has
   fingerprints of the yards, cards and answers of all its puzzles.
+- That a plain yard is always found, has the fewest rocks that will do, lets no replacement crash
+  on the kennel, and is the one drawn on both its sheet and its key. test/read_plain_sheets.py works
+  out over 300 from their usual sheets, and reads each plain sheet and key as above.
 - Reading a set's options, that its search finds enough puzzles, and which seeds it takes, in what
-  order. test/read_a_set.py works out five sets from single sheets, by the rules above. It checks
-  that a number means the same puzzle in every file and in the list, and that 40 answers fit a page.
+  order. test/read_a_set.py works out seven sets, two of them plain, from single sheets, by the
+  rules above. It checks that a number means the same puzzle in every file and in the list, and that
+  40 answers fit a page.
 - That a folder which holds anything is left alone, and two runs at once never share one.
 - That the HTML files print one sheet to a page. test/print_a_set.py counts Chromium's pages for a
   set of 40, on A4 and US Letter. No other browser is tried.
