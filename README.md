@@ -76,31 +76,36 @@ the first line of its list ends with `--plain`.
 - These rules allow only one walk, so anyone who follows them agrees with the program on whether
   the dog ends at its kennel, and on whether it crashes during the first STEP card that's played.
 
-It's also proved that a puzzle has its grade's size of yard and number of cards (src/maker.stet),
-and that the two walks worked out for its key are those of the printed and the corrected cards.
+**Proved, for every puzzle** (src/maker.stet and src/puzzle.stet):
+- It has the size of yard and the number of cards that src/grades.stet gives for its grade.
+- The two walks worked out for its key are those of the printed and the corrected cards.
 
-**Checked for every puzzle as it's made** (src/puzzle.stet and src/maker.stet): the printed cards
-fail, the key's replacement works and no other does, the way home has a slide, and only an easy
-puzzle crashes on its first move. It's proved that no puzzle skips these checks, and that they cover
-each of the 14 cards in every place.
+**Checked for every puzzle as it's made,** with a proof that none skips a check (the same files):
+- The printed cards fail.
+- Of all 14 cards, tried in every place, just one replacement works. That one is the answer.
+- The way home has a slide.
+- Only an easy puzzle can crash on its first move.
 
-**Proved, for every plain puzzle** (src/clearing.stet): it has the usual puzzle's cards, answer and
-corrected walk, and its yard differs only in that some rocks are grass. It goes through the checks
-above again, so it has just one repair. That its failed walk is the usual one is checked as it's
-made, and it's proved that none skips that check.
+**Proved, when a puzzle is made plain** (src/clearing.stet):
+- It keeps the usual puzzle's cards, answer and corrected walk.
+- Nothing in the yard changes, except that rocks may become grass.
+- It's always checked again, to see that it has just one repair and the usual failed walk.
 
-**Proved, for every class set** (src/class_set.stet, src/saving.stet and src/main.stet):
-- The puzzles chosen have just the counts and the kind of fault asked for, and no two have the same
-  cards. No card number is the answer for more than a third of a grade, rounded up.
-- Each is the puzzle that the maker gives for its grade and seed, before any rocks are cleared.
-- Files are only written by a call that refuses a name that's taken, so none is overwritten. (On
-  some shared folders, that call can miss a file that another program makes at the same moment.)
-- The list isn't printed unless every save succeeded.
+**Proved, when a class set is chosen and saved** (src/class_set.stet, src/saving.stet and
+src/main.stet):
+- The puzzles chosen have just the counts and the kind of fault that were read from the options.
+- No two of them have the same cards.
+- No card number is the answer for more than a third of a grade's puzzles, rounded up.
+- Each is the usual puzzle for its grade and seed, until `--plain` clears its rocks.
+- Saving never overwrites a file. (On some shared folders, it could replace one that another program
+  makes at the same moment.)
+- The list isn't printed if a save fails.
 
-The proofs stop before anything is drawn or worded, and they only cover calls that return.
+The proofs don't cover reading the options, or what goes on each page, in each file and in the list.
+Nor do they show that the program finishes.
 
 **Only tested:**
-- That the maker finds a puzzle for a seed, without a panic.
+- That the maker finds a puzzle for a seed, without hanging or stopping on an error.
 - That the printed rules are the proved ones, and allow just those 14 cards. A test holds a copy of
   their words, so whoever changes them has to judge whether they still mean the same.
 - The pictures. test/read_the_sheets.py reads over 300 puzzles back from the shapes in their SVG,
@@ -118,8 +123,10 @@ The proofs stop before anything is drawn or worded, and they only cover calls th
   out over 300 from their usual sheets, and reads each plain sheet and key as above.
 - Reading a set's options, that its search finds enough puzzles, and which seeds it takes, in what
   order. test/read_a_set.py works out seven sets, two of them plain, from single sheets, by the
-  rules above. It checks that a number means the same puzzle in every file and in the list, and that
-  40 answers fit a page.
+  rules above.
+- That a set has all its files, with a sheet and a key for each puzzle chosen, and no answers in
+  `puzzles.html`.
+- That a number means the same puzzle in every file and in the list, and that 40 answers fit a page.
 - That a folder which holds anything is left alone, and two runs at once never share one.
 - That the HTML files print one sheet to a page. test/print_a_set.py counts Chromium's pages for a
   set of 40, on A4 and US Letter. No other browser is tried.
