@@ -33,3 +33,39 @@ Not tried: other browsers, real paper, and the shared folders that README.md war
    open question. Plain easy 61 keeps B1, though without it the walks are the same and there's
    still one repair. Of 10,000 plain yards a grade, 353 easy, 678 medium and 807 hard ones would
    have fewer rocks without that rule.
+
+## 2027-01-08, second review, at 1b7ef91
+No bug found. The four questions above are still open.
+
+### Tried
+- Every seed that the program can pick at random: 0 to 999,999 in each grade, usual and plain,
+  through a scratch caller. None hangs or panics. The dog and the kennel are always on grass, every
+  usual yard has a rock, no walk retraces itself, and no failed walk touches the kennel. No common
+  easy or medium row of cards gives its answer away by itself.
+- 512 seeds picked from those for being unusual, read from the built program's SVG by the project's
+  own checker: up to 11 rocks, walks of over 40 steps, a dog that returns to its start, and a crash
+  beside a card's number or on a crossed slide. Its only complaint was yards with no spare ice. 90
+  plain yards, with up to 6 rocks kept, have the fewest that they can. Six keys looked at in Chromium.
+- The longest search for a set of 39 or 40, among 9,900 starts for each grade and `--fault`. The
+  worst reads 1,121 seeds, each takes about 0.2 s or less, and all nine lists match a separate model.
+- Disks that fail, simulated with strace: full, read-only, over quota, no locks, no hard links, and
+  errors in listing, syncing, closing and renaming. Each saved the whole set, or exited with 1 and
+  printed no list. Twelve races on a simulated shared folder never mixed two sets.
+- Folders named by `.`, by `..` after a link, or with a newline or bytes that aren't UTF-8, a deleted
+  working folder, oddly written seeds and flags, and a slow pipe that doesn't block.
+- A single hard key and a `keys.html`, printed to PDF on A4 and US Letter. Neither is shrunk, and
+  the row and column labels measure 8.5 points.
+
+Not tried: other browsers, real paper, and a real shared folder.
+
+### For the owner to decide
+5. **Should the card numbers on a key's walks be larger?** On a hard key, such as `--grade hard
+   --seed 303 --key`, they print at about 6 points. That's the size at which you had the row and
+   column labels raised to 8. No rule covers these numbers, but they tie each arrow to its card.
+6. **Is README.md's warning about shared folders enough?** The gap is real. With hard links and the
+   safe kind of rename both refused, and the save slowed down, a `puzzle-01.svg` that another program
+   made at that moment was replaced, and the command exited with 0. It takes the same name at the
+   same instant, and a second run of this program didn't cause it.
+
+On question 3: the third cause turns up in every grade. Of a million seeds each, it's 18 easy, 2
+medium (840788 and 882175) and 1 hard (877833).
