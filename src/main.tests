@@ -203,6 +203,12 @@ test "a plain set's first line ends with --plain, after any --fault" with scenar
   })
 }
 
+fn expect_refused(arguments: Str, why: Str) {
+  result = run_command(arguments)
+  expect result.exit_code == 2 and result.stdout == "" and result.stderr.contains(why)
+  expect saved_files().is_empty() and not main_host().edit_disk(disk => disk.folders.has("class"))
+}
+
 test "wrong options for a set say why, and save nothing" with scenarios {
   (arguments, why) = each(
     ("--set easy=20,hard=21 --out class", "40 puzzles at most"),
@@ -219,10 +225,29 @@ test "wrong options for a set say why, and save nothing" with scenarios {
     ("--out class", "--out needs --set"),
     ("--fault step", "--fault needs --set"),
   )
+  with_tool(() => expect_refused(arguments, why))
+}
+
+test "a second --set, --fault or --seed is refused" with scenarios {
+  (arguments, option) = each(
+    ("--set easy=2 --set hard=1 --seed 1 --out class", "--set"),
+    ("--set easy=3 --fault step --fault turn --seed 1 --out class", "--fault"),
+    ("-s 1 --seed 2 --key", "--seed"),
+  )
+  with_tool(() => expect_refused(arguments, option))
+}
+
+test "one --set can name several grades" with scenarios {
   with_tool(() => {
-    result = run_command(arguments)
-    expect result.exit_code == 2 and result.stdout == "" and result.stderr.contains(why)
-    expect saved_files().is_empty() and not main_host().edit_disk(disk => disk.folders.has("class"))
+    expect_list(
+      "--set easy=2,hard=1 --seed 1",
+      """
+        Class set: --set easy=2,hard=1 --seed 1
+        1. easy, seed 3: Card 4 should be TURN LEFT.
+        2. easy, seed 1: Card 1 should be TURN RIGHT.
+        3. hard, seed 1: Card 1 should be REPEAT next 2 cards 3 times.
+        """,
+    )
   })
 }
 
