@@ -21,6 +21,7 @@
 9. Saving a set never overwrites a file.
 10. A plain sheet and its key show the same yard. The cards, the dog, the kennel, the ice that
     shows, the answer and both walks are those of the usual puzzle for that grade and seed.
+11. No value that's given on the command line is silently dropped.
 
 ## Other rules
 - A replacement is any of the 14 cards that the sheet's rules allow, of the same kind or another.
@@ -51,4 +52,3 @@
   made too.
 - A save that fails partway leaves the files that it had saved, so the next try needs an empty
   folder.
-- If an option is given twice, even `--set`, the last one counts.

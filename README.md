@@ -17,7 +17,8 @@ Open a page in a browser and print it, on A4 or US Letter. The rules are on ever
 | `medium` | 8 × 8 | 7 | 1 | 2 or more | never |
 | `hard` | 9 × 9 | 10 | 2 | 3 or more | never |
 
-It exits with 2 for a wrong option, and with 1 if the page can't be written.
+It exits with 2 for a wrong option, and with 1 if the page can't be written. An option that takes a
+value is refused if it's given twice, even with the same value. `--key` and `--plain` may repeat.
 
 ## A plainer yard
 
@@ -121,6 +122,7 @@ Nor do they show that the program finishes.
 - That a plain yard is always found, has the fewest rocks that will do, lets no replacement crash
   on the kennel, and is the one drawn on both its sheet and its key. test/read_plain_sheets.py works
   out over 300 from their usual sheets, and reads each plain sheet and key as above.
+- That an option which is given a value twice is refused.
 - Reading a set's options, that its search finds enough puzzles, and which seeds it takes, in what
   order. test/read_a_set.py works out seven sets, two of them plain, from single sheets, by the
   rules above.

@@ -90,7 +90,7 @@ fn run(options: Options) {
 }
 
 fn main() -> u8 {
-  options = cli.read<Options>("robot-dog") catch e { return cli.report(e) }
+  options = cli.read<Options>("robot-dog", reject_repeats: true) catch e { return cli.report(e) }
   run(options) catch e {
     return match e {
       counts.CountsError(wrong) => cli.report(cli.invalid("robot-dog", wrong.message))

@@ -237,6 +237,27 @@ test "a second --set, --fault or --seed is refused" with scenarios {
   with_tool(() => expect_refused(arguments, option))
 }
 
+test "no option can be given a value twice, however it's written" with scenarios {
+  (option, other_form, value, others) = each(
+    ("--grade", "-g ", "easy", "--plain"),
+    ("--seed", "-ks", "1", "--plain"),
+    ("--seed", "-s ", "1", "--set easy=1 --out class"),
+    ("--set", "--set=", "easy=1", "--out class"),
+    ("--out", "--out=", "class", "--set easy=1"),
+    ("--fault", "--fault=", "turn", "--set easy=1 --out class"),
+  )
+  forms: List<Text> = ["{option} {value}", "{other_form}{value}"]
+  arguments = "{each(forms)} {others} {each(forms)}"
+  with_tool(() => expect_refused(arguments, "{option} was given twice"))
+}
+
+test "repeating --key or --plain is harmless" with scenarios {
+  with_tool(() => {
+    once = run_command("-s 1 --key --plain")
+    expect once.exit_code == 0 and run_command("-s 1 --key --plain -kk --plain --key") == once
+  })
+}
+
 test "one --set can name several grades" with scenarios {
   with_tool(() => {
     expect_list(
