@@ -1,5 +1,7 @@
 // These tests run the real main on a simulated machine.
-import server/scenarios { CommandResult, check_concurrent, main_host, run_command }
+import server/scenarios {
+  CommandResult, check_concurrent, main_host, read_file, run_command, write_file,
+}
 
 fn with_tool(scene: fn()) { scenarios.run(main, autostart: false, scene) }
 
@@ -288,6 +290,49 @@ test "a set that can't all be saved isn't listed" with scenarios {
     result = run_command("--set easy=4 --seed 1 --out class")
     expect result.exit_code == 1 and result.stdout == "" and result.stderr.contains("class/")
     expect saved_files().has("class/puzzle-01.svg")
+  })
+}
+
+test "a half-saved hidden file doesn't stop the next set" with scenarios {
+  with_tool(() => {
+    write_file("class/.puzzles.html.acff929e736ae5f9.saving~", "<!doctype html>\n")
+    expect_list(
+      "--set hard=3 --seed 1",
+      """
+        Class set: --set hard=3 --seed 1
+        1. hard, seed 1: Card 1 should be REPEAT next 2 cards 3 times.
+        2. hard, seed 3: Card 2 should be STEP 2.
+        3. hard, seed 2: Card 5 should be REPEAT next 3 cards 3 times.
+        """,
+    )
+  })
+}
+
+test "a set is saved beside hidden files and folders, which stay" with scenarios {
+  with_tool(() => {
+    write_file("class/.DS_Store", "x\n")
+    write_file("class/.old/notes.txt", "mine\n")
+    expect_list(
+      "--set easy=3 --seed 73147",
+      """
+        Class set: --set easy=3 --seed 73147
+        1. easy, seed 73150: Card 2 should be STEP 1.
+        2. easy, seed 73154: Card 3 should be REPEAT next 2 cards 4 times.
+        3. easy, seed 73147: Card 1 should be TURN RIGHT.
+        """,
+    )
+    expect read_file("class/.DS_Store") == "x\n" and read_file("class/.old/notes.txt") == "mine\n"
+  })
+}
+
+test "a folder with a visible file beside a hidden one is refused" with scenarios {
+  with_tool(() => {
+    write_file("class/.DS_Store", "x\n")
+    write_file("class/notes.txt", "mine\n")
+    before = saved_files()
+    result = run_command("--set easy=1 --seed 1 --out class")
+    expect result.exit_code == 1 and result.stdout == "" and result.stderr.contains("class")
+    expect saved_files() == before
   })
 }
 
