@@ -20,3 +20,38 @@ test "a folder that holds anything, or a file, is named and left alone" {
   expect save_all("class", pages) fails io.Error { path: "class", .. }
   expect Fs.files == before
 }
+
+table Belonging | path: Str                         | is_visible: Bool {
+  settings      | ".DS_Store"                       | false
+  dots          | "..."                             | false
+  hidden_page   | ".a.svg"                          | false
+  backup        | ".a.svg.saving~"                  | false
+  other_save    | ".c.txt.0123456789abcdef.saving~" | false
+  hidden_folder | ".old/a.svg"                      | false
+  page          | "b.svg"                           | true
+  spaced        | " .txt"                           | true
+  folder        | "old/.DS_Store"                   | true
+}
+
+test "a folder is refused just if it shows something, and keeps all it has" (held: [Belonging]) {
+  for item in held { Fs.files["class/{item.path}"] = [7] }
+  var expected = copy Fs.files
+  if held.any(item => item.is_visible) {
+    expect save_all("class", pages) fails io.Error { path: "class", reason: :not_empty, .. }
+  } else {
+    save_all("class", pages)
+    for page in pages { expected["class/{page.name}"] = copy page.contents.bytes }
+  }
+
+  expect Fs.files == expected
+}
+
+test "wherever a save stops, deleting the pages that it left is enough to try again" {
+  Disk.power_loss_after = each(0..14)
+  save_all("class", pages) catch _ {}
+  Disk.restart(each(0..10))
+  for page in pages { io.remove("class/{page.name}") }
+
+  save_all("class", pages)
+  expect io.read_text("class/a.svg") == "one" and io.read_text("class/b.svg") == "two"
+}
