@@ -18,7 +18,8 @@
    that its printed grade and seed have always given.
 8. A set has just the counts and the kind of fault asked for, and no two sheets with the same cards.
    No card number is the answer for more than a third of a grade's sheets, rounded up.
-9. Saving a set never overwrites a file.
+9. Saving a set never changes or removes a user's file, hidden or not, within README.md's limit on
+   shared folders. Two runs at once never mix their sets.
 10. A plain sheet and its key show the same yard. The cards, the dog, the kennel, the ice that
     shows, the answer and both walks are those of the usual puzzle for that grade and seed.
 11. No value that's given on the command line is silently dropped.
@@ -48,7 +49,8 @@
 - A class set and a single puzzle's random seed both pass over a yard that shows no ice off the
   corrected walk, which is about 1 in 1,700. Ice under a rock doesn't show.
 - The row and column labels on every key print at 8 points or more.
-- A hidden file in a set's folder counts as something that it holds. Missing folders above it are
-  made too.
-- A save that fails partway leaves the files that it had saved, so the next try needs an empty
-  folder.
+- Missing folders above a set's folder are made too.
+- A save that stops partway leaves the files that it had saved, which have to go before the next
+  try. It may also leave a hidden, half-saved one, which the next save of that same file removes.
+  If it can't be removed, or a folder or a symbolic link has its exact name, that save fails, and
+  says what's in the way.

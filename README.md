@@ -46,8 +46,10 @@ shows, the answer and both walks are the usual ones. The top corner reads "easy,
 | `puzzle-01.svg`, `key-01.svg` and so on | The usual pages, each with its puzzle's number |
 
 Each HTML file needs no other file, and prints one sheet to a page. FOLDER is made if it's missing.
-If it's a file or holds anything, the command changes nothing and exits with 1. A failed save exits
-with 1 too. Once all is saved, it prints a list, whose first line makes the same set again:
+If it's a file or holds anything, the command changes nothing and exits with 1. A file or folder
+whose name begins with a dot doesn't count, and is left alone, unless it's one of the program's own
+half-saved files. A failed save exits with 1 too. Once all is saved, it prints a list, whose first
+line makes the same set again:
 
     Class set: --set easy=1,medium=1 --seed 20 --fault step
     1. easy, seed 20: Card 2 should be STEP 1.
@@ -129,7 +131,8 @@ Nor do they show that the program finishes.
 - That a set has all its files, with a sheet and a key for each puzzle chosen, and no answers in
   `puzzles.html`.
 - That a number means the same puzzle in every file and in the list, and that 40 answers fit a page.
-- That a folder which holds anything is left alone, and two runs at once never share one.
+- That a folder is refused just if it holds something that isn't hidden, that your hidden files
+  stay as they were, and that two runs at once never share a folder.
 - That the HTML files print one sheet to a page. test/print_a_set.py counts Chromium's pages for a
   set of 40, on A4 and US Letter. No other browser is tried.
 

@@ -337,7 +337,12 @@ test "a folder with a visible file beside a hidden one is refused" with scenario
 }
 
 test "two sets that are saved at once never share a folder" with scenarios {
+  has_leftover = each(false, true)
   with_tool(() => {
+    if has_leftover {
+      write_file("class/.puzzle-01.svg.23c61bc986f1803b.saving~", "<svg ")
+    }
+
     check_concurrent("--set easy=1 --seed 1 --out class", "--set easy=2 --seed 50 --out class")
   })
 }

@@ -2,11 +2,15 @@
 import io
 import ./handouts { File }
 
-// Makes the folder if it's missing, and fails with no change if it's a file or holds anything. If
-// two runs both find it empty, only one of them gets past the first file.
+fn is_hidden(name: Str) -> Bool { name.starts_with(".") }
+
+// Makes the folder if it's missing, and fails with no change if it's a file or holds anything that
+// isn't hidden. If two runs both find it empty, only one of them gets past the first file.
 pub fn save_all(folder: Path, files: [File]) {
   claim before io.save_new(_, _, _) {
-    any io.list_names(_) returned names { names.is_empty() }
+    any io.list_names(_) returned names {
+      every name in names { name.starts_with(".") }
+    }
   }
 
   claim if succeeds {
@@ -14,7 +18,7 @@ pub fn save_all(folder: Path, files: [File]) {
   }
 
   io.make_folders(folder)
-  if not io.list_names(folder).is_empty() { fail io.error(folder, :not_empty) }
+  if not io.list_names(folder).all(name => is_hidden(name)) { fail io.error(folder, :not_empty) }
 
   for file in files { io.save_new("{folder}/{file.name}", file.contents) }
 }

@@ -14,8 +14,8 @@ test "files go in a folder that's missing or empty" {
   expect io.read_text("school/class/b.svg") == "two"
 }
 
-test "a folder that holds anything, or a file, is named and left alone" {
-  Fs.files[each("class", "class/b.svg", "class/.hidden", "class/old/a.svg")] = [7]
+test "a folder that holds anything visible, or a file, is named and left alone" {
+  Fs.files[each("class", "class/b.svg", "class/old/a.svg")] = [7]
   before = copy Fs.files
   expect save_all("class", pages) fails io.Error { path: "class", .. }
   expect Fs.files == before

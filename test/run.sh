@@ -11,3 +11,25 @@ status=0
 "$PROGRAM" >&- 2> errors.txt || status=$?
 test "$status" = 1
 grep -q '^robot-dog: ' errors.txt
+
+# A half-saved file is removed without being written to, so any other name for it keeps its contents.
+half_saved=.puzzles.html.acff929e736ae5f9.saving~
+echo mine > notes.txt
+mkdir class
+ln notes.txt "class/$half_saved"
+"$PROGRAM" --set easy=1 --out class > list.txt
+test ! -e "class/$half_saved"
+grep -qx mine notes.txt
+
+# A symbolic link or a folder with that name isn't ours. It stays, and the save fails and names it.
+mkdir -p linked "nested/$half_saved"
+ln -s ../notes.txt "linked/$half_saved"
+cp notes.txt "nested/$half_saved"
+for folder in linked nested; do
+  status=0
+  "$PROGRAM" --set easy=1 --out "$folder" 2> errors.txt || status=$?
+  test "$status" = 1
+  grep -qF "$half_saved" errors.txt
+done
+grep -qx mine "linked/$half_saved"
+grep -qx mine "nested/$half_saved/notes.txt"
