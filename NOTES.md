@@ -53,4 +53,5 @@
 - A save that stops partway leaves the files that it had saved, which have to go before the next
   try. It may also leave a hidden, half-saved one, which the next save of that same file removes.
   If it can't be removed, or a folder or a symbolic link has its exact name, that save fails, and
-  says what's in the way.
+  says what's in the way. On a disk with no locks it might be another run's, so there the save
+  gives up after 5 seconds, and says what to remove.

@@ -2,6 +2,9 @@
 import io
 import ./handouts { File }
 
+// On a disk with no locks, a half-saved file that was left behind seems to be in use forever.
+const max_wait = 5s
+
 fn is_hidden(name: Str) -> Bool { name.starts_with(".") }
 
 // Makes the folder if it's missing, and fails with no change if it's a file or holds anything that
@@ -20,5 +23,5 @@ pub fn save_all(folder: Path, files: [File]) {
   io.make_folders(folder)
   if not io.list_names(folder).all(name => is_hidden(name)) { fail io.error(folder, :not_empty) }
 
-  for file in files { io.save_new("{folder}/{file.name}", file.contents) }
+  for file in files { io.save_new("{folder}/{file.name}", file.contents, max_wait) }
 }

@@ -55,3 +55,13 @@ test "wherever a save stops, deleting the pages that it left is enough to try ag
   save_all("class", pages)
   expect io.read_text("class/a.svg") == "one" and io.read_text("class/b.svg") == "two"
 }
+
+test "a save doesn't wait forever for a half-saved file that seems to be in use" {
+  io.make_folders("class")
+  held = io.open_to_write("class/.puzzles.html.acff929e736ae5f9.saving~")
+  expect Disk.lock(held.handle, 1 << 62, 2, :exclusive) == :done  // A save locks these two bytes.
+
+  page = File { name: "puzzles.html", contents: "one" }
+  expect save_all("class", [page]) fails io.Error { reason: :busy, .. }
+  held.close()
+}
