@@ -252,7 +252,17 @@ def check_longest_answer():
     assert [text for text in key.tagged("text") if text.touches(room)] == [answer], "overprinted"
 
 
+def check_card_number_sizes():
+    """The hard key has a 10 on a disc, and another on a crash."""
+    for grade in "hard", "medium":
+        key = sheet("--grade", grade, "--seed", "303", "--key")
+        for arrow in key.find("step", "crash"):
+            for text in arrow.tagged("text"):
+                assert text.printed_size >= 8, f"a card number is {text.printed_size:.1f} points"
+
+
 if __name__ == "__main__":
+    check_card_number_sizes()
     check_crash_beside_label()
     check_longest_answer()
     for grade, pinned in FINGERPRINTS.items():
