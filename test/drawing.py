@@ -6,6 +6,7 @@ from collections import namedtuple
 from statistics import median
 
 import lettering
+import polygons
 
 # Any other attribute, such as opacity, might hide a mark without this reader noticing.
 ATTRIBUTES = set(
@@ -28,6 +29,10 @@ class Box(namedtuple("Box", "left right top bottom")):
     def distance_to(self, point):
         across, down = [self.left, self.right, point.real], [self.top, self.bottom, point.imag]
         return abs(point - complex(median(across), median(down)))
+
+    def corners(self):
+        left, right, top, bottom = self
+        return [left + top * 1j, right + top * 1j, right + bottom * 1j, left + bottom * 1j]
 
 
 class Mark:
@@ -56,9 +61,30 @@ class Mark:
     def touches(self, box):
         if not self.ink.meets(box):
             return False
-        # A star leaves the corners of its own box empty.
+        if self.tag == "circle" or re.fullmatch(r"M[-\d LlHhVv]+Z", self.style.get("d", "")):
+            return self.covers_part_of(box.corners())
+        # A shape may leave the corners of its own box empty.
         radius = max(abs(point - self.center) for point in self.points) + self.outline
         return self.tag == "text" or box.distance_to(self.center) < radius
+
+    def covers_part_of(self, corners):
+        """This circle or polygon, or its outline, lies over some of another polygon."""
+        if self.tag == "circle":
+            return polygons.depth(corners, self.center) > self.ink.left - self.center.real
+        return any(
+            polygons.depth(one, point) > -self.outline
+            for one, other in ((self.points, corners), (corners, self.points))
+            for point in polygons.points_around(other)
+        )
+
+    def has_room_for(self, corners):
+        """Another polygon is wholly inside this circle or polygon, and clear of its outline."""
+        if self.tag == "circle":
+            room = self.right - self.center.real - self.outline
+            return all(abs(corner - self.center) < room for corner in corners)
+        depths = [polygons.depth(self.points, point) for point in polygons.points_around(corners)]
+        gaps = [-polygons.depth(corners, point) for point in self.points]
+        return min(depths + gaps) > self.outline
 
     def holds(self, point):
         return self.left < point.real < self.right and self.top < point.imag < self.bottom
@@ -207,4 +233,5 @@ def read_page(svg):
     for text in page.tagged("text"):
         check_legible(text, page.marks)
         text.printed_size = float(text.style["font-size"]) * text.scale * unit * 72 / 25.4
+        assert text.printed_size >= 8, f"{text.words!r} is only {text.printed_size:.1f} points"
     return page

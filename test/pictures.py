@@ -172,7 +172,17 @@ def read_arrow(grid, arrow):
     return Arrow(grid.square_at(tail), reaches, is_dotted, card_number, bool(bursts))
 
 
+def check_card_numbers(arrows):
+    """Each number fits its disc or burst, which covers no part of any arrowhead."""
+    heads = [path for arrow in arrows for path in arrow.tagged("path") if len(path.points) == 3]
+    for shape, number in (arrow.marks[-2:] for arrow in arrows if arrow.tagged("text")):
+        assert shape.has_room_for(number.ink.corners()), f"{number.words} doesn't fit its shape"
+        nearby = [head for head in heads if head.ink.meets(shape.ink)]
+        assert not any(shape.covers_part_of(head.points) for head in nearby), "an arrow is hidden"
+
+
 def read_track(picture):
+    check_card_numbers(picture.find("step", "crash"))
     grid = Grid(picture.marks)
     arrows = [read_arrow(grid, arrow) for arrow in picture.find("step", "crash")]
     return Track(arrows, [grid.centered_on(ring.marks[0].center) for ring in picture.find("stop")])

@@ -20,6 +20,14 @@ EXTRA_SEEDS = range(USUAL_COUNT, int(sys.argv[1]) if len(sys.argv) > 1 else 0)
 LARGE_SEEDS = [999_999, 2**32, 2**63, 2**64 - 1]
 NO_SPARE_ICE_SEEDS = {"easy": [1464, 12128], "medium": [3510], "hard": [2236]}
 
+# Hard keys have the least room. With the usual seeds, these show each way that a disc or a burst
+# shares a square with another, or with an arrowhead, in the first million of them.
+CROWDED_HARD_SEEDS = [
+    102, 184, 206, 217, 242, 263, 298, 302, 303, 311, 315, 334, 355, 364, 423, 499, 501, 506, 507,
+    513, 681, 696, 812, 979, 1060, 1066, 1072, 1155, 1244, 1288, 1317, 1318, 1378, 1422, 1442, 1896,
+    2913, 3150, 3955, 6357, 7486, 8850, 9560, 10946, 12066, 14377, 20982, 42583, 52671,
+]
+
 # Each covers the yards, the cards and the answers of a grade's seeds, but not how they're drawn.
 # If one has to change, the keys to sheets that are already printed can't be made again.
 FINGERPRINTS = {
@@ -269,3 +277,4 @@ if __name__ == "__main__":
         found = check_all(grade, [*range(USUAL_COUNT), *LARGE_SEEDS, *NO_SPARE_ICE_SEEDS[grade]])
         assert found == pinned, f"some {grade} seed no longer gives the same puzzle: {found}"
         check_all(grade, EXTRA_SEEDS)
+    check_all("hard", CROWDED_HARD_SEEDS)
