@@ -48,7 +48,9 @@
   - The route and the fence wall the ice in, so it stops spreading early, as in easy 12128.
 - A class set and a single puzzle's random seed both pass over a yard that shows no ice off the
   corrected walk, which is about 1 in 1,700. Ice under a rock doesn't show.
-- The row and column labels on every key print at 8 points or more.
+- The row and column labels on every key, and the card numbers on its walks, print at 8 points or
+  more. Each card number fits inside its disc or burst. No disc or burst hides any part of another
+  number, a label or an arrowhead.
 - Missing folders above a set's folder are made too.
 - A save that stops partway leaves the files that it had saved, which have to go before the next
   try. It may also leave a hidden, half-saved one, which the next save of that same file removes.

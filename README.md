@@ -117,6 +117,8 @@ Nor do they show that the program finishes.
   its own walks. It doesn't render a page, so it can't tell whether a rock looks like one.
 - That a page fits its paper, and none of its words are covered, crossed or too faint. The script
   measures them in DejaVu Sans, which is wider than the Arial that the sheets ask for.
+- That all words and numbers print at 8 points or more, and that each card number on a walk fits
+  its disc or burst, which covers no arrowhead.
 - That the dog starts on grass, each grade's numbers of repeat cards and slides, and the "Other
   rules" in NOTES.md.
 - That a seed keeps its puzzle. Three are written out in src/maker.tests, and the script has

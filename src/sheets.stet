@@ -146,12 +146,12 @@ fn outcome(yard: Yard, walked: Walk) -> Text {
   "On card {last.at + 1}, the dog hits {hit}."
 }
 
-fn walk_panel(title: Str, yard: Yard, walked: Walk, color: Str) -> Html {
+fn walk_panel(title: Str, made: Puzzle, walked: Walk, color: Str) -> Html {
   width = 334
-  picture = yard_picture.draw(yard, width, track_picture.draw(walked, color))
+  picture = yard_picture.draw(made.yard, width, track_picture.draw(walked, color, made.grade))
   """
     <g fill="{color}">{bold(width / 2, -38, 18, title, :middle)}</g>
-    {picture}{label(width / 2, width + 34, 15, outcome(yard, walked), :middle)}
+    {picture}{label(width / 2, width + 34, 15, outcome(made.yard, walked), :middle)}
     """
 }
 
@@ -165,8 +165,8 @@ pub fn key_sheet(made: Puzzle, seed: u64, number: Int? = none) -> Html {
     placed(middle, 168, card_picture.draw(made.printed, at, art.red)),
     label(middle, 294, 15, "Corrected", :middle),
     placed(middle, 324, card_picture.draw(made.corrected(), at, art.green)),
-    placed(66, 500, walk_panel("The failed walk", made.yard, made.failed_walk(), art.red)),
-    placed(454, 500, walk_panel("The corrected walk", made.yard, made.corrected_walk(), art.green)),
+    placed(66, 500, walk_panel("The failed walk", made, made.failed_walk(), art.red)),
+    placed(454, 500, walk_panel("The corrected walk", made, made.corrected_walk(), art.green)),
   ])
 }
 
