@@ -19,6 +19,7 @@ USUAL_COUNT = 100
 EXTRA_SEEDS = range(USUAL_COUNT, int(sys.argv[1]) if len(sys.argv) > 1 else 0)
 LARGE_SEEDS = [999_999, 2**32, 2**63, 2**64 - 1]
 NO_SPARE_ICE_SEEDS = {"easy": [1464, 12128], "medium": [3510], "hard": [2236]}
+ROCK_ON_SPARE_ICE_SEEDS = {"easy": [47904, 73148], "medium": [55820, 840788], "hard": [877833]}
 
 # Hard keys have the least room. With the usual seeds, these show each way that a disc or a burst
 # shares a square with another, or with an arrowhead, in the first million of them.
@@ -276,5 +277,6 @@ if __name__ == "__main__":
     for grade, pinned in FINGERPRINTS.items():
         found = check_all(grade, [*range(USUAL_COUNT), *LARGE_SEEDS, *NO_SPARE_ICE_SEEDS[grade]])
         assert found == pinned, f"some {grade} seed no longer gives the same puzzle: {found}"
+        check_all(grade, ROCK_ON_SPARE_ICE_SEEDS[grade])
         check_all(grade, EXTRA_SEEDS)
     check_all("hard", CROWDED_HARD_SEEDS)
