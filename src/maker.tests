@@ -27,6 +27,12 @@ test "some easy puzzles crash on the first move, and no others do" {
   expect puzzles.any(made => made.failed_walk().crashes_on_first_move()) == (grade == :easy)
 }
 
+test "few yards show no ice off the corrected walk" {
+  grade = each(Grade.all)
+  puzzles = List.filled_by(1000, seed => make(grade, u64(seed)))
+  expect puzzles.count(made => not made.shows_spare_ice()) <= 5
+}
+
 // If these three have to change, the keys to sheets that are already printed can't be made again.
 test "an easy seed keeps its puzzle" {
   made = make(:easy, 1)

@@ -72,6 +72,9 @@ GRADES = {"easy": Grade(6, 5, 1, 1), "medium": Grade(8, 7, 1, 2), "hard": Grade(
 # `last_card` is the number of the last of them.
 Walk = namedtuple("Walk", "ending stop moves last_card track")
 
+# `summary` is the puzzle and its answer, as a line of text.
+Checked = namedtuple("Checked", "summary has_spare_ice")
+
 
 def written_out(cards, at=0):
     """Lists the indexes of the cards in the order that they're played, if they can be."""
@@ -176,8 +179,12 @@ def check_walk(yard, walk):
     assert squares.count(yard.kennel) == (walk.ending == "home"), "the walk passes the kennel"
 
 
+def scenery_of(yard, route):
+    return {yard.ground[square] for square in yard.ground.keys() - squares_of(route)}
+
+
 def check_scenery(yard, route, grade, seed):
-    scenery = {yard.ground[square] for square in yard.ground.keys() - squares_of(route)}
+    scenery = scenery_of(yard, route)
     assert "rock" in scenery
 
     # NOTES.md allows just these two ways to have no spare ice.
@@ -198,7 +205,6 @@ def swaps_to_kennel(yard, printed):
 
 
 def check(grade, seed, is_plain=False):
-    """Returns the puzzle and its answer as a line of text."""
     legend, yard, printed = read_puzzle(grade, seed, is_plain)
     failed = play(yard, printed)
     assert failed and failed.ending != "home"
@@ -230,11 +236,11 @@ def check(grade, seed, is_plain=False):
     squares = sorted(f"{square_name(square)} {ground}" for square, ground in yard.ground.items())
     heading = {1: "east", 1j: "south", -1: "west", -1j: "north"}[yard.heading]
     ends = [square_name(yard.dog), heading, square_name(yard.kennel)]
-    return ", ".join(squares + ends + printed + corrected)
+    summary = ", ".join(squares + ends + printed + corrected)
+    return Checked(summary, "ice" in scenery_of(yard, route))
 
 
 def check_all(grade, seeds):
-    """Returns the puzzles' fingerprint."""
     puzzles = []
     for seed in seeds:
         try:
@@ -242,7 +248,18 @@ def check_all(grade, seeds):
         except Exception:
             print(f"in the {grade} puzzle with seed {seed}:", file=sys.stderr)
             raise
-    return hashlib.sha256("\n".join(puzzles).encode()).hexdigest()[:16]
+    return puzzles
+
+
+def fingerprint(puzzles):
+    summaries = "\n".join(puzzle.summary for puzzle in puzzles)
+    return hashlib.sha256(summaries.encode()).hexdigest()[:16]
+
+
+def check_spare_ice_is_usual(grade, puzzles):
+    """Any one yard may show no ice off its route. That's commonest in easy, at 1 in 1,000."""
+    bare = sum(not puzzle.has_spare_ice for puzzle in puzzles)
+    assert bare < len(puzzles) / 100, f"the ice gives the route away in {bare} {grade} yards"
 
 
 def check_crash_beside_label():
@@ -275,8 +292,9 @@ if __name__ == "__main__":
     check_crash_beside_label()
     check_longest_answer()
     for grade, pinned in FINGERPRINTS.items():
-        found = check_all(grade, [*range(USUAL_COUNT), *LARGE_SEEDS, *NO_SPARE_ICE_SEEDS[grade]])
+        usual = check_all(grade, [*range(USUAL_COUNT), *LARGE_SEEDS])
+        check_spare_ice_is_usual(grade, usual + check_all(grade, EXTRA_SEEDS))
+        found = fingerprint(usual + check_all(grade, NO_SPARE_ICE_SEEDS[grade]))
         assert found == pinned, f"some {grade} seed no longer gives the same puzzle: {found}"
         check_all(grade, ROCK_ON_SPARE_ICE_SEEDS[grade])
-        check_all(grade, EXTRA_SEEDS)
     check_all("hard", CROWDED_HARD_SEEDS)
