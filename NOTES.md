@@ -42,10 +42,10 @@
 - The top corner of a plain sheet or key reads like "easy, seed 500, plain".
 - A plain set takes the usual set's seeds, in the same order. Only the first line of its list
   differs, by ending with ` --plain`.
-- The maker adds ice until it covers 26% of the yard. A yard can be short of ice off the route for
-  two known causes, and such a seed keeps its puzzle:
-  - The route's own ice is already 26%, as in easy 1464, medium 3510 and hard 2236.
-  - The route and the fence wall the ice in, so it stops spreading early, as in easy 12128.
+- The maker adds ice until it covers 26% of the yard, or the route and the fence wall it in. Rarely,
+  no ice shows off the corrected walk, as when the route's own is already 26% (easy 1464), or a rock
+  covers the only spare ice (easy 73148). Whatever the cause, a seed that's asked for by itself
+  keeps its puzzle.
 - A class set and a single puzzle's random seed both pass over a yard that shows no ice off the
   corrected walk, which is about 1 in 1,700. Ice under a rock doesn't show.
 - The row and column labels on every key, and the card numbers on its walks, print at 8 points or

@@ -121,6 +121,8 @@ Nor do they show that the program finishes.
   its disc or burst, which covers no arrowhead.
 - That the dog starts on grass, each grade's numbers of repeat cards and slides, and the "Other
   rules" in NOTES.md.
+- That yards with no ice off the corrected walk are rare: at most 5 in each grade's first 1,000, and
+  under 1 in 100 of a run of seeds that the script reads.
 - That a seed keeps its puzzle. Three are written out in src/maker.tests, and the script has
   fingerprints of the yards, cards and answers of all its puzzles.
 - That a plain yard is always found, has the fewest rocks that will do, lets no replacement crash

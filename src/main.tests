@@ -21,7 +21,16 @@ test "without a seed, each run makes a new puzzle" with scenarios {
 }
 
 test "a random seed passes over a yard that shows no ice off the corrected walk" {
-  (grade, bare_seed) = each((Grade.easy, 1464), (Grade.medium, 3510), (Grade.hard, 2236))
+  (grade, bare_seed) = each(
+    (Grade.easy, 1464),
+    (Grade.easy, 47904),
+    (Grade.easy, 73148),
+    (Grade.medium, 3510),
+    (Grade.medium, 55820),
+    (Grade.medium, 840788),
+    (Grade.hard, 2236),
+    (Grade.hard, 877833),
+  )
   for drawn in [bare_seed, bare_seed, 7] { Random.below.answer_next(drawn) }
   expect random_seed_with_spare_ice(grade) == 7
 }

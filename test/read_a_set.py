@@ -10,7 +10,7 @@ from collections import namedtuple
 from pathlib import Path
 
 from drawing import read_page
-from read_the_sheets import DECK, GRADES, play, read_puzzle, squares_of
+from read_the_sheets import DECK, GRADES, play, read_puzzle, scenery_of
 
 Puzzle = namedtuple("Puzzle", "grade seed printed wrong answer steps has_spare_ice")
 
@@ -28,7 +28,7 @@ def solve(grade, seed):
         for card in DECK
         if (walk := play(yard, printed[:at] + [card] + printed[at + 1 :])) and walk.ending == "home"
     ]
-    scenery = {yard.ground[square] for square in yard.ground.keys() - squares_of(route)}
+    scenery = scenery_of(yard, route)
     return Puzzle(grade, seed, printed, wrong, answer, len(route.track.arrows), "ice" in scenery)
 
 

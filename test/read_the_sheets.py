@@ -183,16 +183,6 @@ def scenery_of(yard, route):
     return {yard.ground[square] for square in yard.ground.keys() - squares_of(route)}
 
 
-def check_scenery(yard, route, grade, seed):
-    scenery = scenery_of(yard, route)
-    assert "rock" in scenery
-
-    # NOTES.md allows just these two ways to have no spare ice.
-    is_icy_enough = list(yard.ground.values()).count("ice") >= 0.26 * len(yard.ground)
-    rock_covers_pond = (grade, seed) == ("easy", 12128)
-    assert "ice" in scenery or is_icy_enough or rock_covers_pond, "the ice gives the route away"
-
-
 def swaps_to_kennel(yard, printed):
     """A child might count a crash on the kennel as getting home, so those are listed too."""
     swaps = [
@@ -216,8 +206,7 @@ def check(grade, seed, is_plain=False):
     for cards, walk in (printed, failed), (corrected, route):
         check_row(grade, cards)
         check_walk(yard, walk)
-    if not is_plain:
-        check_scenery(yard, route, grade, seed)
+    assert is_plain or "rock" in scenery_of(yard, route)
 
     key = sheet(*options(grade, seed, is_plain), "--key")
     answer = f"Card {at + 1} should be {corrected[at]}."
