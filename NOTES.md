@@ -1,9 +1,7 @@
 # Notes
 
 ## Open questions about the spec
-- Does "every rock that it can" include a rock whose only job is to stop another replacement from
-  crashing on the kennel? It's taken not to, since a child could fairly say that the dog got home.
-  That keeps a rock in about 1 plain yard in 16.
+None.
 
 ## Rules that must always hold
 1. The cards as printed never get the dog to the kennel.

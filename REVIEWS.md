@@ -1,5 +1,14 @@
 # Reviews
 
+The owner has answered all six questions below, and README.md and NOTES.md have the rules:
+1. Hidden files no longer count as something that a set's folder holds. A save that stops partway
+   still leaves its files.
+2. An option that's given a value twice is refused.
+3. A seed keeps its puzzle, whatever leaves it without spare ice.
+4. A plain yard keeps a rock that only stops a crash on the kennel.
+5. The card numbers on a key's walks print at 8 points or more.
+6. The warning about shared folders is enough.
+
 ## 2027-01-08, at 0e5cc65
 No bug found.
 
