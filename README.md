@@ -10,6 +10,7 @@ so that the robot dog ends at its kennel. The key names it, and draws the failed
 
 Open a page in a browser and print it, on A4 or US Letter. The rules are on every page. Without
 `--seed` you get a random puzzle, and its top corner has the grade and the seed for making its key.
+A random puzzle always shows spare ice, which is ice off the corrected walk and not under a rock.
 
 | Grade | Yard | Cards | Repeat cards | Slides on the way home | Crash on the first move |
 |-|-|-|-|-|-|
