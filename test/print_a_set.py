@@ -7,6 +7,8 @@ import subprocess
 import sys
 from pathlib import Path
 
+from program import run
+
 PAPER_WIDTHS = {"A4": 595, "letter": 612}  # In points.
 
 
@@ -25,8 +27,7 @@ if not shutil.which("chromium"):
     Path(os.environ["SKIP_FILE"]).write_text("it needs chromium")
     sys.exit()
 
-arguments = "--set easy=10,medium=15,hard=15 --seed 1 --out class"
-subprocess.check_output([os.environ["PROGRAM"], *arguments.split()])
+run("--set", "easy=10,medium=15,hard=15", "--seed", "1", "--out", "class")
 for name, sheets in ("puzzles.html", 40), ("keys.html", 41):
     for paper, width in PAPER_WIDTHS.items():
         widths = printed_widths(Path("class", name).read_bytes(), paper)

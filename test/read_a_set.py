@@ -2,40 +2,31 @@
 """Works out class sets by README.md's rules from single sheets, and compares what's saved."""
 import functools
 import math
-import os
 import re
-import subprocess
 import tempfile
 from collections import namedtuple
 from pathlib import Path
 
+from dog import scenery_of, solve
 from drawing import read_page
-from read_the_sheets import DECK, GRADES, play, read_puzzle, scenery_of
+from program import run, single_page
+from read_the_sheets import GRADES, read_puzzle
 
 Puzzle = namedtuple("Puzzle", "grade seed printed wrong answer steps has_spare_ice")
 
 
-def run(arguments):
-    return subprocess.check_output([os.environ["PROGRAM"], *arguments]).decode()
-
-
 @functools.cache
-def solve(grade, seed):
+def read_and_solve(grade, seed):
     _, yard, printed = read_puzzle(grade, seed)
-    [(wrong, answer, route)] = [
-        (at, card, walk)
-        for at in range(len(printed))
-        for card in DECK
-        if (walk := play(yard, printed[:at] + [card] + printed[at + 1 :])) and walk.ending == "home"
-    ]
-    scenery = scenery_of(yard, route)
-    return Puzzle(grade, seed, printed, wrong, answer, len(route.track.arrows), "ice" in scenery)
+    wrong, corrected, route = solve(yard, printed)
+    steps, has_spare_ice = len(route.track.arrows), "ice" in scenery_of(yard, route)
+    return Puzzle(grade, seed, printed, wrong, corrected[wrong], steps, has_spare_ice)
 
 
 def choose(grade, count, seed, fault):
     taken = []
     while len(taken) < count:
-        puzzle, seed = solve(grade, seed), (seed + 1) % 2**64
+        puzzle, seed = read_and_solve(grade, seed), (seed + 1) % 2**64
         reasons_to_pass = [
             fault and not puzzle.printed[puzzle.wrong].startswith(fault.upper()),
             puzzle.printed in [other.printed for other in taken],
@@ -47,10 +38,10 @@ def choose(grade, count, seed, fault):
     return sorted(taken, key=lambda puzzle: puzzle.steps)
 
 
-def check_numbered(svg, number, puzzle, *options):
+def check_numbered(svg, number, puzzle, is_plain, is_key=False):
     """The page is the single one for its grade and seed, with nothing added but its number."""
     assert read_page(svg).text(f"Puzzle {number}").printed_size >= 12
-    usual = run(["--grade", puzzle.grade, "--seed", str(puzzle.seed), *options])
+    usual = single_page(puzzle.grade, puzzle.seed, is_plain, is_key)
     assert re.sub(rf"<g [^<]*<text [^<]*>Puzzle {number}</text>\s*</g>", "", svg) == usual
 
 
@@ -73,15 +64,15 @@ def check_set(counts, seed, fault=None, is_plain=False):
     options += f" --fault {fault}" if fault else ""
     options += " --plain" if is_plain else ""
     with tempfile.TemporaryDirectory() as folder:
-        listed = run([*options.split(), "--out", folder])
+        listed = run(*options.split(), "--out", folder)
         files = {file.name: file.read_text("utf-8") for file in Path(folder).iterdir()}
 
-    lines, style = [f"Class set: {options}"], ["--plain"] * is_plain
+    lines = [f"Class set: {options}"]
     for number, puzzle in enumerate(puzzles, 1):
         answer = f"Card {puzzle.wrong + 1} should be {puzzle.answer}."
         lines.append(f"{number}. {puzzle.grade}, seed {puzzle.seed}: {answer}")
-        check_numbered(files[f"puzzle-{number:02}.svg"], number, puzzle, *style)
-        check_numbered(files[f"key-{number:02}.svg"], number, puzzle, *style, "--key")
+        check_numbered(files[f"puzzle-{number:02}.svg"], number, puzzle, is_plain)
+        check_numbered(files[f"key-{number:02}.svg"], number, puzzle, is_plain, is_key=True)
     assert listed.splitlines() == lines
     check_answers(files["answers.svg"], lines)
     assert len(files) == 2 * len(puzzles) + 3

@@ -3,8 +3,9 @@
 import sys
 from itertools import combinations
 
+from dog import play, swaps_to_kennel
 from read_the_sheets import EXTRA_SEEDS, GRADES, LARGE_SEEDS, NO_SPARE_ICE_SEEDS, USUAL_COUNT
-from read_the_sheets import check, play, read_puzzle, swaps_to_kennel
+from read_the_sheets import check, read_puzzle
 
 
 def plainest(usual, printed):

@@ -1,18 +1,15 @@
 #!/usr/bin/env python3
-"""Solves the built program's puzzles from their SVG alone, and checks each key.
-
-The dog here is written from the rules on the sheet, and shares no code with the program.
-"""
+"""Solves the built program's puzzles from their SVG alone, and checks each key."""
 import hashlib
-import os
-import subprocess
 import sys
 from collections import namedtuple
 from itertools import combinations
 
 import pictures
+from dog import DECK, RULES, play, scenery_of, solve, squares_of, written_out
 from drawing import read_page
-from pictures import Arrow, Track, numbers, square_name
+from pictures import Track, square_name
+from program import single_page
 
 # An argument raises the count, for a longer run by hand.
 USUAL_COUNT = 100
@@ -37,18 +34,6 @@ FINGERPRINTS = {
     "hard": "9dfc6c935c9df347",
 }
 
-# The words that the dog below was written from. If a sheet's words change, read the dog against
-# the new ones before you copy them here.
-RULES = """
-    STEP Take 1, 2 or 3 steps forward. A step goes to the next square.
-    TURN Stay on the square, and make a quarter turn to the dog’s own left or right.
-    REPEAT The next 2, 3 or 4 cards make a loop. Play the loop 2, 3 or 4 times in all, then go on.
-        A loop can’t hold another REPEAT, or reach past the last card.
-    Ice A step onto ice slides the dog straight on to the first square with no ice.
-        The whole slide counts as one step.
-    Crash Stepping or sliding into a rock or the fence is a crash. The walk has failed.
-    Kennel The dog must be on the kennel after the last card. Passing it isn’t enough.
-"""
 PUZZLE_NOTES = [
     "One card is wrong, so the dog can’t get home.",
     "Replace it with a new card, so the dog ends at its kennel.",
@@ -60,60 +45,13 @@ KEY_NOTES = [
     "Each arrow is one step, and dots show a slide.",
     "The numbers on a walk are card numbers.",
 ]
-DECK = ["STEP 1", "STEP 2", "STEP 3", "TURN LEFT", "TURN RIGHT"] + [
-    f"REPEAT next {span} cards {times} times" for span in (2, 3, 4) for times in (2, 3, 4)
-]
 
 # The table in README.md.
 Grade = namedtuple("Grade", "size cards repeats min_slides")
 GRADES = {"easy": Grade(6, 5, 1, 1), "medium": Grade(8, 7, 1, 2), "hard": Grade(9, 10, 2, 3)}
 
-# `ending` is "home", "lost" or "crash". `moves` counts the step cards that were begun, and
-# `last_card` is the number of the last of them.
-Walk = namedtuple("Walk", "ending stop moves last_card track")
-
 # `summary` is the puzzle and its answer, as a line of text.
 Checked = namedtuple("Checked", "summary has_spare_ice")
-
-
-def written_out(cards, at=0):
-    """Lists the indexes of the cards in the order that they're played, if they can be."""
-    if at == len(cards):
-        return []
-    if cards[at].startswith("REPEAT"):
-        span, times = numbers(cards[at])
-        loop = list(range(at + 1, at + 1 + span))
-        if loop[-1] >= len(cards) or any(cards[held].startswith("REPEAT") for held in loop):
-            return None
-        first, rest = loop * times, written_out(cards, at + 1 + span)
-    else:
-        first, rest = [at], written_out(cards, at + 1)
-    return None if rest is None else first + rest
-
-
-def play(yard, cards):
-    """Returns the walk, with the track that a key should draw, or None if there isn't one."""
-    ground, dog, heading, kennel = yard
-    order = written_out(cards)
-    if order is None:
-        return None
-    arrows, moves, last_card = [], 0, None
-    for at in order:
-        if cards[at].startswith("TURN"):
-            heading *= 1j if cards[at] == "TURN RIGHT" else -1j
-            continue
-        moves, last_card = moves + 1, at + 1
-        for taken in range(numbers(cards[at])[0]):
-            before, dog = dog, dog + heading
-            slides = ground.get(dog) == "ice"
-            while ground.get(dog) == "ice":
-                dog += heading
-            crashes = ground.get(dog) != "grass"
-            card_number = last_card if taken == 0 or crashes else None
-            arrows.append(Arrow(before, dog, slides, card_number, crashes))
-            if crashes:
-                return Walk("crash", dog - heading, moves, last_card, Track(arrows, []))
-    return Walk("home" if dog == kennel else "lost", dog, moves, last_card, Track(arrows, [dog]))
 
 
 def caption(yard, walk):
@@ -126,14 +64,10 @@ def caption(yard, walk):
     return f"On card {walk.last_card}, the dog hits {what}."
 
 
-def sheet(*arguments):
-    page = read_page(subprocess.check_output([os.environ["PROGRAM"], *arguments]))
+def sheet(grade, seed, is_plain=False, is_key=False):
+    page = read_page(single_page(grade, seed, is_plain, is_key))
     assert not any(a.overlaps(b) for a, b in combinations(page.find("yard", "program"), 2))
     return page
-
-
-def options(grade, seed, is_plain):
-    return ["--grade", grade, "--seed", str(seed)] + ["--plain"] * is_plain
 
 
 def check_words(page, notes, grade, seed, is_plain):
@@ -144,7 +78,7 @@ def check_words(page, notes, grade, seed, is_plain):
 
 
 def read_puzzle(grade, seed, is_plain=False):
-    page = sheet(*options(grade, seed, is_plain))
+    page = sheet(grade, seed, is_plain)
     check_words(page, PUZZLE_NOTES, grade, seed, is_plain)
     [yard], [row], legend = page.find("yard"), page.find("program"), pictures.read_legend(page)
     assert pictures.outlined_cards(row) == [], "the puzzle gives its answer away"
@@ -164,34 +98,11 @@ def check_row(grade, cards):
     assert "TURN TURN" not in played and "STEP STEP STEP" not in played and played.endswith("STEP")
 
 
-def squares_of(walk):
-    squares = [walk.track.arrows[0].leaves]
-    for arrow in walk.track.arrows:
-        while squares[-1] != arrow.reaches:
-            squares.append(squares[-1] + pictures.direction(arrow.leaves, arrow.reaches))
-    return squares
-
-
 def check_walk(yard, walk):
     squares = squares_of(walk)
     crossings = [frozenset(pair) for pair in zip(squares, squares[1:])]
     assert len(set(crossings)) == len(crossings), "the walk retraces itself"
     assert squares.count(yard.kennel) == (walk.ending == "home"), "the walk passes the kennel"
-
-
-def scenery_of(yard, route):
-    return {yard.ground[square] for square in yard.ground.keys() - squares_of(route)}
-
-
-def swaps_to_kennel(yard, printed):
-    """A child might count a crash on the kennel as getting home, so those are listed too."""
-    swaps = [
-        (at, printed[:at] + [card] + printed[at + 1 :])
-        for at in range(len(printed))
-        for card in DECK
-    ]
-    tries = [(at, cards, walk) for at, cards in swaps if (walk := play(yard, cards))]
-    return [tried for tried in tries if tried[2].stop == yard.kennel]
 
 
 def check(grade, seed, is_plain=False):
@@ -200,15 +111,14 @@ def check(grade, seed, is_plain=False):
     assert failed and failed.ending != "home"
     assert grade == "easy" or (failed.ending, failed.moves) != ("crash", 1)
 
-    [(at, corrected, route)] = swaps_to_kennel(yard, printed)
-    assert route.ending == "home"
+    at, corrected, route = solve(yard, printed)
     assert sum(arrow.is_dotted for arrow in route.track.arrows) >= GRADES[grade].min_slides
     for cards, walk in (printed, failed), (corrected, route):
         check_row(grade, cards)
         check_walk(yard, walk)
     assert is_plain or "rock" in scenery_of(yard, route)
 
-    key = sheet(*options(grade, seed, is_plain), "--key")
+    key = sheet(grade, seed, is_plain, is_key=True)
     answer = f"Card {at + 1} should be {corrected[at]}."
     check_words(key, KEY_NOTES + [answer], grade, seed, is_plain)
     rows, panels = key.find("program"), key.find("yard")
@@ -253,7 +163,7 @@ def check_spare_ice_is_usual(grade, puzzles):
 
 def check_crash_beside_label():
     """On card 5, this dog hits the fence by A6, right beside the number of its row."""
-    key = sheet("--grade", "easy", "--seed", "1464", "--key")
+    key = sheet("easy", 1464, is_key=True)
     panel = pictures.nearest(key.find("yard"), key.text("The failed walk"))
     [crash], row_number = panel.find("crash"), panel.text("6")
     assert not any(mark.holds(row_number.center) for mark in crash.marks), "the crash hides row 6"
@@ -261,7 +171,7 @@ def check_crash_beside_label():
 
 def check_longest_answer():
     """Chromium makes this answer 527 units wide where the only font is DejaVu Sans."""
-    key = sheet("--grade", "medium", "--seed", "2", "--key")
+    key = sheet("medium", 2, is_key=True)
     answer = key.text("Card 4 should be REPEAT next 3 cards 2 times.")
     room = answer.ink._replace(right=answer.left + 527)
     assert [text for text in key.tagged("text") if text.touches(room)] == [answer], "overprinted"
@@ -270,7 +180,7 @@ def check_longest_answer():
 def check_card_number_sizes():
     """The hard key has a 10 on a disc, and another on a crash."""
     for grade in "hard", "medium":
-        key = sheet("--grade", grade, "--seed", "303", "--key")
+        key = sheet(grade, 303, is_key=True)
         for arrow in key.find("step", "crash"):
             for text in arrow.tagged("text"):
                 assert text.printed_size >= 8, f"a card number is {text.printed_size:.1f} points"
