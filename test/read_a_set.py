@@ -10,7 +10,7 @@ from pathlib import Path
 from dog import scenery_of, solve
 from drawing import read_page
 from program import run, single_page
-from read_the_sheets import GRADES, read_puzzle
+from sheets import GRADES, read_puzzle
 
 Puzzle = namedtuple("Puzzle", "grade seed printed wrong answer steps has_spare_ice")
 

@@ -4,8 +4,8 @@ import sys
 from itertools import combinations
 
 from dog import play, swaps_to_kennel
-from read_the_sheets import EXTRA_SEEDS, GRADES, LARGE_SEEDS, NO_SPARE_ICE_SEEDS, USUAL_COUNT
-from read_the_sheets import check, read_puzzle
+from seeds import NO_SPARE_ICE_SEEDS, USUAL_SEEDS, extra_seeds
+from sheets import GRADES, check_each, check_puzzle, read_puzzle
 
 
 def plainest(usual, printed):
@@ -24,13 +24,9 @@ def plainest(usual, printed):
 def check_plain(grade, seed):
     legend, usual, printed = read_puzzle(grade, seed)
     assert read_puzzle(grade, seed, is_plain=True) == (legend, plainest(usual, printed), printed)
-    check(grade, seed, is_plain=True)
+    check_puzzle(grade, seed, is_plain=True)
 
 
 for grade in GRADES:
-    for seed in [*range(USUAL_COUNT), *LARGE_SEEDS, *NO_SPARE_ICE_SEEDS[grade], *EXTRA_SEEDS]:
-        try:
-            check_plain(grade, seed)
-        except Exception:
-            print(f"in the plain {grade} puzzle with seed {seed}:", file=sys.stderr)
-            raise
+    seeds = [*USUAL_SEEDS, *NO_SPARE_ICE_SEEDS[grade], *extra_seeds(sys.argv[1:])]
+    check_each(check_plain, grade, seeds)
