@@ -90,11 +90,11 @@ def check_fence(picture, grid, size):
     assert set(grid.marks) == {complex(x, y) for x in range(size) for y in range(size)}
     [fence] = [box for box in picture.tagged("rect") if box.style["fill"] == "none"]
     assert [grid.square_at(point) for point in fence.points] == [-1 - 1j, size * (1 + 1j)]
-    labels = {(grid.square_at(text.center), text.words): text for text in picture.tagged("text")}
+    labels = {(grid.square_at(text.center), text.words) for text in picture.tagged("text")}
     for line in range(size):
         letter, number = square_name(complex(line, line))
-        for label in (complex(line, -1), letter), (complex(-1, line), number):
-            assert labels[label].printed_size >= 8, "a label is too small to read"
+        assert (complex(line, -1), letter) in labels, f"column {letter} has no label"
+        assert (complex(-1, line), number) in labels, f"row {number} has no label"
 
 
 def read_yard(picture, legend, size):

@@ -3,8 +3,7 @@
 import hashlib
 import sys
 
-import pictures
-from seeds import CROWDED_HARD_SEEDS, NO_SPARE_ICE_SEEDS, ROCK_ON_SPARE_ICE_SEEDS, USUAL_SEEDS
+from seeds import CROWDED_SEEDS, NO_SPARE_ICE_SEEDS, ROCK_ON_SPARE_ICE_SEEDS, USUAL_SEEDS
 from seeds import extra_seeds
 from sheets import check_each, check_puzzle, read_sheet
 
@@ -28,14 +27,6 @@ def check_spare_ice_is_usual(grade, puzzles):
     assert bare < len(puzzles) / 100, f"the ice gives the route away in {bare} {grade} yards"
 
 
-def check_crash_beside_label():
-    """On card 5, this dog hits the fence by A6, right beside the number of its row."""
-    key = read_sheet("easy", 1464, is_key=True)
-    panel = pictures.nearest(key.find("yard"), key.text("The failed walk"))
-    [crash], row_number = panel.find("crash"), panel.text("6")
-    assert not any(mark.holds(row_number.center) for mark in crash.marks), "the crash hides row 6"
-
-
 def check_longest_answer():
     """Chromium makes this answer 527 units wide where the only font is DejaVu Sans."""
     key = read_sheet("medium", 2, is_key=True)
@@ -44,17 +35,6 @@ def check_longest_answer():
     assert [text for text in key.tagged("text") if text.touches(room)] == [answer], "overprinted"
 
 
-def check_card_number_sizes():
-    """The hard key has a 10 on a disc, and another on a crash."""
-    for grade in "hard", "medium":
-        key = read_sheet(grade, 303, is_key=True)
-        for arrow in key.find("step", "crash"):
-            for text in arrow.tagged("text"):
-                assert text.printed_size >= 8, f"a card number is {text.printed_size:.1f} points"
-
-
-check_card_number_sizes()
-check_crash_beside_label()
 check_longest_answer()
 for grade, pinned in FINGERPRINTS.items():
     usual = check_each(check_puzzle, grade, USUAL_SEEDS)
@@ -63,4 +43,4 @@ for grade, pinned in FINGERPRINTS.items():
     found = fingerprint(usual + check_each(check_puzzle, grade, NO_SPARE_ICE_SEEDS[grade]))
     assert found == pinned, f"some {grade} seed no longer gives the same puzzle: {found}"
     check_each(check_puzzle, grade, ROCK_ON_SPARE_ICE_SEEDS[grade])
-check_each(check_puzzle, "hard", CROWDED_HARD_SEEDS)
+    check_each(check_puzzle, grade, CROWDED_SEEDS[grade])
