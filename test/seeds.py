@@ -1,10 +1,18 @@
-"""The seeds whose sheets the scripts read."""
+"""The seeds whose sheets the scripts read.
+
+read_the_sheets.py has fingerprints of the usual seeds and those with no spare ice, so leave those
+two lists as they are. You can add to the crowded ones.
+"""
 
 USUAL_COUNT = 100
 USUAL_SEEDS = [*range(USUAL_COUNT), 999_999, 2**32, 2**63, 2**64 - 1]
 
-NO_SPARE_ICE_SEEDS = {"easy": [1464, 12128], "medium": [3510], "hard": [2236]}
-ROCK_ON_SPARE_ICE_SEEDS = {"easy": [47904, 73148], "medium": [55820, 840788], "hard": [877833]}
+# These yards show no ice off the corrected walk. In some, a rock covers the only spare ice.
+NO_SPARE_ICE_SEEDS = {
+    "easy": [1464, 12128, 47904, 73148],
+    "medium": [3510, 55820, 840788],
+    "hard": [2236, 877833],
+}
 
 # These keys have the least room for their words and numbers.
 CROWDED_SEEDS = {
