@@ -16,13 +16,17 @@ ATTRIBUTES = set(
 )
 ARGUMENT_COUNTS = {"M": 2, "L": 2, "H": 1, "V": 1, "Q": 4, "A": 7}
 
+# A path that's one closed run of straight lines, such as an arrowhead or a burst. Only then do its
+# `points` give its true shape, since a curve bulges out between them.
+POLYGON_PATH = re.compile(r"M[-\d LlHhVv]+Z")
+
 
 class Box(namedtuple("Box", "left right top bottom")):
     def meets(self, other):
         across = self.left < other.right and other.left < self.right
         return across and self.top < other.bottom and other.top < self.bottom
 
-    def holds(self, other):
+    def holds_box(self, other):
         across = self.left <= other.left and other.right <= self.right
         return across and self.top <= other.top and other.bottom <= self.bottom
 
@@ -58,21 +62,31 @@ class Mark:
         )
         self.ink = Box(self.left - left, self.right + right, self.top - up, self.bottom + down)
 
+    @property
+    def radius(self):
+        """A circle's radius, to the middle of its outline."""
+        return self.right - self.center.real
+
+    def is_polygon(self):
+        return POLYGON_PATH.fullmatch(self.style.get("d", "")) is not None
+
     def touches(self, box):
         if not self.ink.meets(box):
             return False
-        if self.tag == "circle" or re.fullmatch(r"M[-\d LlHhVv]+Z", self.style.get("d", "")):
+        if self.tag == "text":
+            return True
+        if self.tag == "circle" or self.is_polygon():
             return self.covers_part_of(box.corners())
-        # A shape may leave the corners of its own box empty.
-        radius = max(abs(point - self.center) for point in self.points) + self.outline
-        return self.tag == "text" or box.distance_to(self.center) < radius
+        # Any other shape may leave the corners of its own box empty.
+        reach = max(abs(point - self.center) for point in self.points) + self.outline
+        return box.distance_to(self.center) < reach
 
     def covers_part_of(self, corners):
         """This circle or polygon, or its outline, lies over some of another polygon."""
         if self.tag == "circle":
-            return polygons.depth(corners, self.center) > self.ink.left - self.center.real
+            return polygons.gap(corners, self.center) < self.radius + self.outline
         return any(
-            polygons.depth(one, point) > -self.outline
+            polygons.gap(one, point) < self.outline
             for one, other in ((self.points, corners), (corners, self.points))
             for point in polygons.points_around(other)
         )
@@ -80,13 +94,13 @@ class Mark:
     def has_room_for(self, corners):
         """Another polygon is wholly inside this circle or polygon, and clear of its outline."""
         if self.tag == "circle":
-            room = self.right - self.center.real - self.outline
-            return all(abs(corner - self.center) < room for corner in corners)
+            return all(abs(corner - self.center) < self.radius - self.outline for corner in corners)
         depths = [polygons.depth(self.points, point) for point in polygons.points_around(corners)]
-        gaps = [-polygons.depth(corners, point) for point in self.points]
+        gaps = [polygons.gap(corners, point) for point in self.points]
         return min(depths + gaps) > self.outline
 
-    def holds(self, point):
+    def holds_point(self, point):
+        """The point is inside the box around this mark, not counting its outline."""
         return self.left < point.real < self.right and self.top < point.imag < self.bottom
 
 
@@ -201,7 +215,7 @@ def check_legible(text, marks):
         if mark is text:
             is_under = True
         elif mark.touches(text.ink):
-            is_behind = is_under and mark.tag != "text" and mark.ink.holds(text.ink)
+            is_behind = is_under and mark.tag != "text" and mark.ink.holds_box(text.ink)
             assert is_behind, f"{text.words!r} runs into {mark.words or 'a ' + mark.tag}"
             if mark.style["fill"] != "none":
                 assert lightness(mark) - lightness(text) > 0.5, f"{text.words!r} is too faint"

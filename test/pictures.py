@@ -121,10 +121,10 @@ def read_card(card, at, frames):
     frame = frames[at]
     number, *lines = sorted(card.tagged("text"), key=lambda text: text.top)
     assert number.words == str(at + 1) and frame.left < number.left < frame.right
-    assert card.marks[0] is frame and all(frame.holds(line.center) for line in lines)
+    assert card.marks[0] is frame and all(frame.holds_point(line.center) for line in lines)
     name = " ".join(line.words for line in lines)
 
-    face = [path for path in card.tagged("path") if frame.holds(path.center)]
+    face = [path for path in card.tagged("path") if frame.holds_point(path.center)]
     brackets = [path for path in card.tagged("path") if path not in face]
     assert len(brackets) == name.startswith("REPEAT")
     if name.startswith("STEP"):
@@ -161,7 +161,8 @@ def read_arrow(grid, arrow):
     assert texts in ([], arrow.marks[-1:]), "the card's number is painted over"
     bursts = [path for path in arrow.tagged("path") if len(path.points) > 3]
     if bursts:
-        assert bursts[0].holds(end) and all(bursts[0].holds(text.center) for text in texts)
+        assert bursts[0].holds_point(end)
+        assert all(bursts[0].holds_point(text.center) for text in texts)
     else:
         [(tip, way)] = arrowheads(arrow.marks)
         assert (grid.centered_on(tip), way) == (reaches, heading), "the arrowhead is astray"

@@ -20,3 +20,8 @@ def depth(corners, point):
     distance = min(distance_to_side(point, *side) for side in sides(corners))
     angles = [cmath.phase((b - point) * (a - point).conjugate()) for a, b in sides(corners)]
     return distance if abs(sum(angles)) > cmath.pi else -distance
+
+
+def gap(corners, point):
+    """Returns how far outside the point is, which is negative if it's inside."""
+    return -depth(corners, point)
