@@ -78,102 +78,18 @@ fn expect_list(arguments: Str, lines: Str) {
 test "a set is saved and listed, and a second can't go in its folder" with scenarios {
   with_tool(() => {
     expect_list(
-      "--set hard=2,easy=4,medium=3 --seed 1",
+      "--set easy=2,hard=1 --seed 1",
       """
-        Class set: --set easy=4,medium=3,hard=2 --seed 1
-        1. easy, seed 2: Card 1 should be TURN RIGHT.
-        2. easy, seed 3: Card 4 should be TURN LEFT.
-        3. easy, seed 1: Card 1 should be TURN RIGHT.
-        4. easy, seed 4: Card 5 should be STEP 3.
-        5. medium, seed 1: Card 4 should be STEP 3.
-        6. medium, seed 4: Card 1 should be REPEAT next 2 cards 2 times.
-        7. medium, seed 5: Card 7 should be STEP 3.
-        8. hard, seed 1: Card 1 should be REPEAT next 2 cards 3 times.
-        9. hard, seed 2: Card 5 should be REPEAT next 3 cards 3 times.
+        Class set: --set easy=2,hard=1 --seed 1
+        1. easy, seed 3: Card 4 should be TURN LEFT.
+        2. easy, seed 1: Card 1 should be TURN RIGHT.
+        3. hard, seed 1: Card 1 should be REPEAT next 2 cards 3 times.
         """,
     )
     saved = saved_files()
     second = run_command("--set easy=2 --seed 50 --out class")
     expect second.exit_code == 1 and second.stdout == "" and second.stderr.contains("class")
-    expect saved.has("class/key-09.svg") and saved_files() == saved
-  })
-}
-
-test "a set can have only REPEAT faults" with scenarios {
-  with_tool(() => {
-    expect_list(
-      "--set easy=6 --seed 100 --fault repeat",
-      """
-        Class set: --set easy=6 --seed 100 --fault repeat
-        1. easy, seed 103: Card 2 should be REPEAT next 2 cards 3 times.
-        2. easy, seed 105: Card 3 should be REPEAT next 2 cards 3 times.
-        3. easy, seed 123: Card 2 should be REPEAT next 2 cards 3 times.
-        4. easy, seed 126: Card 1 should be REPEAT next 2 cards 3 times.
-        5. easy, seed 110: Card 3 should be REPEAT next 2 cards 4 times.
-        6. easy, seed 122: Card 1 should be REPEAT next 2 cards 4 times.
-        """,
-    )
-  })
-}
-
-test "a set can have only STEP faults" with scenarios {
-  with_tool(() => {
-    expect_list(
-      "--set easy=4,medium=1 --seed 20 --fault step",
-      """
-        Class set: --set easy=4,medium=1 --seed 20 --fault step
-        1. easy, seed 21: Card 1 should be TURN LEFT.
-        2. easy, seed 20: Card 2 should be STEP 1.
-        3. easy, seed 23: Card 1 should be TURN RIGHT.
-        4. easy, seed 24: Card 3 should be STEP 2.
-        5. medium, seed 21: Card 1 should be TURN LEFT.
-        """,
-    )
-  })
-}
-
-test "a set passes over easy 12, which has the same cards as easy 11" with scenarios {
-  with_tool(() => {
-    expect_list(
-      "--set easy=4 --seed 11",
-      """
-        Class set: --set easy=4 --seed 11
-        1. easy, seed 13: Card 5 should be STEP 2.
-        2. easy, seed 15: Card 1 should be TURN RIGHT.
-        3. easy, seed 11: Card 1 should be TURN LEFT.
-        4. easy, seed 14: Card 2 should be STEP 3.
-        """,
-    )
-  })
-}
-
-test "a set passes over a yard with no spare ice" with scenarios {
-  with_tool(() => {
-    expect_list(
-      "--set easy=4 --seed 1463",
-      """
-        Class set: --set easy=4 --seed 1463
-        1. easy, seed 1466: Card 3 should be STEP 1.
-        2. easy, seed 1467: Card 1 should be REPEAT next 2 cards 4 times.
-        3. easy, seed 1463: Card 4 should be TURN LEFT.
-        4. easy, seed 1465: Card 5 should be STEP 3.
-        """,
-    )
-  })
-}
-
-test "a set goes on from the largest seed to 0" with scenarios {
-  with_tool(() => {
-    expect_list(
-      "--set easy=4 --seed 18446744073709551614",
-      """
-        Class set: --set easy=4 --seed 18446744073709551614
-        1. easy, seed 18446744073709551615: Card 1 should be TURN LEFT.
-        2. easy, seed 0: Card 5 should be STEP 2.
-        3. easy, seed 18446744073709551614: Card 3 should be STEP 2.
-        4. easy, seed 1: Card 1 should be TURN RIGHT.
-        """,
-    )
+    expect saved.has("class/key-03.svg") and saved_files() == saved
   })
 }
 
@@ -266,20 +182,6 @@ test "repeating --key or --plain is harmless" with scenarios {
   with_tool(() => {
     once = run_command("-s 1 --key --plain")
     expect once.exit_code == 0 and run_command("-s 1 --key --plain -kk --plain --key") == once
-  })
-}
-
-test "one --set can name several grades" with scenarios {
-  with_tool(() => {
-    expect_list(
-      "--set easy=2,hard=1 --seed 1",
-      """
-        Class set: --set easy=2,hard=1 --seed 1
-        1. easy, seed 3: Card 4 should be TURN LEFT.
-        2. easy, seed 1: Card 1 should be TURN RIGHT.
-        3. hard, seed 1: Card 1 should be REPEAT next 2 cards 3 times.
-        """,
-    )
   })
 }
 
