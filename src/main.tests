@@ -1,16 +1,45 @@
-// These tests run the real main on a simulated machine.
+// These tests run the real main on a simulated machine. They cover single pages, then options,
+// then a set's list, and then its folder.
 import server/scenarios {
   CommandResult, check_concurrent, main_host, read_file, run_command, write_file,
 }
 
 fn with_tool(scene: fn()) { scenarios.run(main, autostart: false, scene) }
 
+fn saved_files() -> Map<Text, List<u8>> { main_host().edit_disk(disk => copy disk.files) }
+
+// Single pages
+
+fn seed_on(easy_sheet: Str) -> u64 {
+  (_, some(rest)) = easy_sheet.cut_text(">easy, seed ") else panic("the sheet has no seed")
+  rest.cut('<').0.cut(',').0.to_u64() else panic("the seed isn't a number")
+}
+
 test "a sheet names the grade and the seed that make it again" with scenarios {
   with_tool(() => {
     first = run_command("")
     expect first.exit_code == 0 and first.stdout.starts_with("<svg ")
-    (_, some(rest)) = first.stdout.cut_text(">easy, seed ") else panic("the sheet has no seed")
-    expect run_command("--grade easy --seed {rest.cut('<').0}") == first
+    seed = seed_on(first.stdout)
+    expect first.stdout.contains(">easy, seed {seed}<")
+    expect run_command("--grade easy --seed {seed}") == first
+  })
+}
+
+test "a plain sheet and its key say so, and name the seed that makes them again" with scenarios {
+  with_tool(() => {
+    first = run_command("--plain")
+    seed = seed_on(first.stdout)
+    expect first.stdout.contains(">easy, seed {seed}, plain<")
+    expect run_command("--seed {seed} --plain") == first
+    expect run_command("--seed {seed} --plain --key").stdout.contains(">easy, seed {seed}, plain<")
+  })
+}
+
+test "--key prints the key to the puzzle with that grade and seed" with scenarios {
+  made = maker.make(:medium, 7)
+  with_tool(() => {
+    expect run_command("-g medium -s 7").stdout == sheets.puzzle_sheet(made, 7).xml()
+    expect run_command("-g medium -s 7 --key").stdout == sheets.key_sheet(made, 7).xml()
   })
 }
 
@@ -35,40 +64,76 @@ test "a random seed passes over a yard that shows no ice off the corrected walk"
   expect random_seed_with_spare_ice(grade) == 7
 }
 
-test "a wrong option is refused, and nothing is printed" with scenarios {
-  arguments = each("--grade expert", "--seed=-1", "--seed 18446744073709551616", "stray", "--key")
+// Options
+
+fn expect_options_refused(arguments: Str, why: Str) {
+  result = run_command(arguments)
+  expect result.exit_code == 2 and result.stdout == "" and result.stderr.contains(why)
+  expect saved_files().is_empty() and not main_host().edit_disk(disk => disk.folders.has("class"))
+}
+
+test "wrong options for a page say why, and print nothing" with scenarios {
+  (arguments, why) = each(
+    ("--grade expert", "--grade has to be one of"),
+    ("--seed=-1", "--seed"),
+    ("--seed 18446744073709551616", "--seed"),
+    ("stray", "doesn't take any operands"),
+    ("--key", "--key needs the --seed"),
+    ("--plain --key", "--key needs the --seed"),
+  )
+  with_tool(() => expect_options_refused(arguments, why))
+}
+
+test "wrong options for a set say why, and save nothing" with scenarios {
+  (arguments, why) = each(
+    ("--set easy=20,hard=21 --out class", "40 puzzles at most"),
+    ("--set easy=41 --out class", "from 1 to 40"),
+    ("--set easy=0,hard=1 --out class", "from 1 to 40"),
+    ("--set easy=1,easy=1 --out class", "only once"),
+    ("--set expert=1 --out class", "easy, medium or hard"),
+    ("--set easy --out class", "with their counts"),
+    ("--set easy=1", "--set needs --out"),
+    ("--set easy=1 --out class --key", "--key can't go with --set"),
+    ("--set easy=1 --out class --key --seed 1", "--key can't go with --set"),
+    ("--set easy=1 --out class --grade easy", "--grade can't go with --set"),
+    ("--set easy=1 --out class --fault loop", "--fault has to be one of"),
+    ("--out class", "--out needs --set"),
+    ("--fault step", "--fault needs --set"),
+  )
+  with_tool(() => expect_options_refused(arguments, why))
+}
+
+test "a second --set, --fault or --seed is refused" with scenarios {
+  (arguments, option) = each(
+    ("--set easy=2 --set hard=1 --seed 1 --out class", "--set"),
+    ("--set easy=3 --fault step --fault turn --seed 1 --out class", "--fault"),
+    ("-s 1 --seed 2 --key", "--seed"),
+  )
+  with_tool(() => expect_options_refused(arguments, option))
+}
+
+test "no option can be given a value twice, however it's written" with scenarios {
+  (option, other_form, value, others) = each(
+    ("--grade", "-g ", "easy", "--plain"),
+    ("--seed", "-ks", "1", "--plain"),
+    ("--seed", "-s ", "1", "--set easy=1 --out class"),
+    ("--set", "--set=", "easy=1", "--out class"),
+    ("--out", "--out=", "class", "--set easy=1"),
+    ("--fault", "--fault=", "turn", "--set easy=1 --out class"),
+  )
+  forms: List<Text> = ["{option} {value}", "{other_form}{value}"]
+  arguments = "{each(forms)} {others} {each(forms)}"
+  with_tool(() => expect_options_refused(arguments, "{option} was given twice"))
+}
+
+test "repeating --key or --plain is harmless" with scenarios {
   with_tool(() => {
-    result = run_command(arguments)
-    expect result.exit_code == 2 and result.stdout == "" and result.stderr != ""
+    once = run_command("-s 1 --key --plain")
+    expect once.exit_code == 0 and run_command("-s 1 --key --plain -kk --plain --key") == once
   })
 }
 
-test "--key prints the key to the puzzle with that grade and seed" with scenarios {
-  made = maker.make(:medium, 7)
-  with_tool(() => {
-    expect run_command("-g medium -s 7").stdout == sheets.puzzle_sheet(made, 7).xml()
-    expect run_command("-g medium -s 7 --key").stdout == sheets.key_sheet(made, 7).xml()
-  })
-}
-
-test "a plain sheet and its key say so, and name the seed that makes them again" with scenarios {
-  with_tool(() => {
-    first = run_command("--plain")
-    (_, some(rest)) = first.stdout.cut_text(">easy, seed ") else panic("the sheet has no seed")
-    seed = rest.cut_text(", plain<").0
-    expect run_command("--seed {seed} --plain") == first
-    expect run_command("--seed {seed} --plain --key").stdout.contains(">easy, seed {seed}, plain<")
-  })
-}
-
-test "a plain key needs a seed too" with scenarios {
-  with_tool(() => {
-    result = run_command("--plain --key")
-    expect result.exit_code == 2 and result.stdout == "" and result.stderr.contains("--seed")
-  })
-}
-
-fn saved_files() -> Map<Text, List<u8>> { main_host().edit_disk(disk => copy disk.files) }
+// A set's list. class_set.tests has the rules for which puzzles it takes.
 
 fn expect_list(arguments: Str, lines: Str) {
   expect run_command("{arguments} --out class")
@@ -86,10 +151,18 @@ test "a set is saved and listed, and a second can't go in its folder" with scena
         3. hard, seed 1: Card 1 should be REPEAT next 2 cards 3 times.
         """,
     )
-    saved = saved_files()
-    second = run_command("--set easy=2 --seed 50 --out class")
-    expect second.exit_code == 1 and second.stdout == "" and second.stderr.contains("class")
-    expect saved.has("class/key-03.svg") and saved_files() == saved
+    expect saved_files().has("class/key-03.svg")
+    expect_folder_refused("--set easy=2 --seed 50", "class")
+  })
+}
+
+test "without a seed each set is new, and its first line makes it again" with scenarios {
+  with_tool(() => {
+    first = run_command("--set hard=1,easy=2 --fault turn --out first")
+    again = first.stdout.lines()[0].trim_prefix("Class set: ")
+    expect again.words().get(3)?.to_int() is some(seed) and seed < 1_000_000
+    expect run_command("{again} --out again") == first
+    expect run_command("--set hard=1,easy=2 --fault turn --out other").stdout != first.stdout
   })
 }
 
@@ -106,11 +179,7 @@ test "a plain set has the usual set's seeds, and can't go in its folder" with sc
     )
     expect run_command("--set easy=3 --seed 500 --out usual")
       == CommandResult { exit_code: 0, stdout: "Class set: --set easy=3 --seed 500\n{answers}\n" }
-
-    saved = saved_files()
-    refused = run_command("--set easy=3 --seed 500 --plain --out usual")
-    expect refused.exit_code == 1 and refused.stdout == "" and refused.stderr.contains("usual")
-    expect saved_files() == saved
+    expect_folder_refused("--set easy=3 --seed 500 --plain", "usual")
   })
 }
 
@@ -130,92 +199,20 @@ test "a plain set's first line ends with --plain, after any --fault" with scenar
   })
 }
 
-fn expect_refused(arguments: Str, why: Str) {
-  result = run_command(arguments)
-  expect result.exit_code == 2 and result.stdout == "" and result.stderr.contains(why)
-  expect saved_files().is_empty() and not main_host().edit_disk(disk => disk.folders.has("class"))
+// A set's folder
+
+fn expect_folder_refused(arguments: Str, folder: Str) {
+  before = saved_files()
+  result = run_command("{arguments} --out {folder}")
+  expect result.exit_code == 1 and result.stdout == "" and result.stderr.contains(folder)
+  expect saved_files() == before
 }
 
-test "wrong options for a set say why, and save nothing" with scenarios {
-  (arguments, why) = each(
-    ("--set easy=20,hard=21 --out class", "40 puzzles at most"),
-    ("--set easy=41 --out class", "from 1 to 40"),
-    ("--set easy=0,hard=1 --out class", "from 1 to 40"),
-    ("--set easy=1,easy=1 --out class", "only once"),
-    ("--set expert=1 --out class", "easy, medium or hard"),
-    ("--set easy --out class", "with their counts"),
-    ("--set easy=1", "--set needs --out"),
-    ("--set easy=1 --out class --key", "--key can't go with --set"),
-    ("--set easy=1 --out class --key --seed 1", "--key can't go with --set"),
-    ("--set easy=1 --out class --grade easy", "--grade can't go with --set"),
-    ("--set easy=1 --out class --fault loop", "--fault has to be one of"),
-    ("--out class", "--out needs --set"),
-    ("--fault step", "--fault needs --set"),
-  )
-  with_tool(() => expect_refused(arguments, why))
-}
-
-test "a second --set, --fault or --seed is refused" with scenarios {
-  (arguments, option) = each(
-    ("--set easy=2 --set hard=1 --seed 1 --out class", "--set"),
-    ("--set easy=3 --fault step --fault turn --seed 1 --out class", "--fault"),
-    ("-s 1 --seed 2 --key", "--seed"),
-  )
-  with_tool(() => expect_refused(arguments, option))
-}
-
-test "no option can be given a value twice, however it's written" with scenarios {
-  (option, other_form, value, others) = each(
-    ("--grade", "-g ", "easy", "--plain"),
-    ("--seed", "-ks", "1", "--plain"),
-    ("--seed", "-s ", "1", "--set easy=1 --out class"),
-    ("--set", "--set=", "easy=1", "--out class"),
-    ("--out", "--out=", "class", "--set easy=1"),
-    ("--fault", "--fault=", "turn", "--set easy=1 --out class"),
-  )
-  forms: List<Text> = ["{option} {value}", "{other_form}{value}"]
-  arguments = "{each(forms)} {others} {each(forms)}"
-  with_tool(() => expect_refused(arguments, "{option} was given twice"))
-}
-
-test "repeating --key or --plain is harmless" with scenarios {
+test "a folder with a visible file beside a hidden one is refused" with scenarios {
   with_tool(() => {
-    once = run_command("-s 1 --key --plain")
-    expect once.exit_code == 0 and run_command("-s 1 --key --plain -kk --plain --key") == once
-  })
-}
-
-test "without a seed each set is new, and its first line makes it again" with scenarios {
-  with_tool(() => {
-    first = run_command("--set hard=1,easy=2 --fault turn --out first")
-    again = first.stdout.lines()[0].trim_prefix("Class set: ")
-    expect again.words().get(3)?.to_int() is some(seed) and seed < 1_000_000
-    expect run_command("{again} --out again") == first
-    expect run_command("--set hard=1,easy=2 --fault turn --out other").stdout != first.stdout
-  })
-}
-
-test "a set that can't all be saved isn't listed" with scenarios {
-  with_tool(() => {
-    main_host().edit_disk(disk => { disk.free_bytes = 100_000 })
-    result = run_command("--set easy=4 --seed 1 --out class")
-    expect result.exit_code == 1 and result.stdout == "" and result.stderr.contains("class/")
-    expect saved_files().has("class/puzzle-01.svg")
-  })
-}
-
-test "a half-saved hidden file doesn't stop the next set" with scenarios {
-  with_tool(() => {
-    write_file("class/.puzzles.html.acff929e736ae5f9.saving~", "<!doctype html>\n")
-    expect_list(
-      "--set hard=3 --seed 1",
-      """
-        Class set: --set hard=3 --seed 1
-        1. hard, seed 1: Card 1 should be REPEAT next 2 cards 3 times.
-        2. hard, seed 3: Card 2 should be STEP 2.
-        3. hard, seed 2: Card 5 should be REPEAT next 3 cards 3 times.
-        """,
-    )
+    write_file("class/.DS_Store", "x\n")
+    write_file("class/notes.txt", "mine\n")
+    expect_folder_refused("--set easy=1 --seed 1", "class")
   })
 }
 
@@ -236,14 +233,27 @@ test "a set is saved beside hidden files and folders, which stay" with scenarios
   })
 }
 
-test "a folder with a visible file beside a hidden one is refused" with scenarios {
+test "a half-saved hidden file doesn't stop the next set" with scenarios {
   with_tool(() => {
-    write_file("class/.DS_Store", "x\n")
-    write_file("class/notes.txt", "mine\n")
-    before = saved_files()
-    result = run_command("--set easy=1 --seed 1 --out class")
-    expect result.exit_code == 1 and result.stdout == "" and result.stderr.contains("class")
-    expect saved_files() == before
+    write_file("class/.puzzles.html.acff929e736ae5f9.saving~", "<!doctype html>\n")
+    expect_list(
+      "--set hard=3 --seed 1",
+      """
+        Class set: --set hard=3 --seed 1
+        1. hard, seed 1: Card 1 should be REPEAT next 2 cards 3 times.
+        2. hard, seed 3: Card 2 should be STEP 2.
+        3. hard, seed 2: Card 5 should be REPEAT next 3 cards 3 times.
+        """,
+    )
+  })
+}
+
+test "a set that can't all be saved isn't listed" with scenarios {
+  with_tool(() => {
+    main_host().edit_disk(disk => { disk.free_bytes = 100_000 })
+    result = run_command("--set easy=4 --seed 1 --out class")
+    expect result.exit_code == 1 and result.stdout == "" and result.stderr.contains("class/")
+    expect saved_files().has("class/puzzle-01.svg")
   })
 }
 
