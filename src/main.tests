@@ -3,6 +3,7 @@
 import server/scenarios {
   CommandResult, check_concurrent, main_host, read_file, run_command, write_file,
 }
+import ./half_saved { half_saved_name }
 
 fn with_tool(scene: fn()) { scenarios.run(main, autostart: false, scene) }
 
@@ -235,7 +236,8 @@ test "a set is saved beside hidden files and folders, which stay" with scenarios
 
 test "a half-saved hidden file doesn't stop the next set" with scenarios {
   with_tool(() => {
-    write_file("class/.puzzles.html.acff929e736ae5f9.saving~", "<!doctype html>\n")
+    leftover = "class/{half_saved_name("puzzles.html")}"
+    write_file(leftover, "<!doctype html>\n")
     expect_list(
       "--set hard=3 --seed 1",
       """
@@ -245,6 +247,7 @@ test "a half-saved hidden file doesn't stop the next set" with scenarios {
         3. hard, seed 2: Card 5 should be REPEAT next 3 cards 3 times.
         """,
     )
+    expect read_file(leftover) is none
   })
 }
 
@@ -261,7 +264,7 @@ test "two sets that are saved at once never share a folder" with scenarios {
   has_leftover = each(false, true)
   with_tool(() => {
     if has_leftover {
-      write_file("class/.puzzle-01.svg.23c61bc986f1803b.saving~", "<svg ")
+      write_file("class/{half_saved_name("puzzle-01.svg")}", "<svg ")
     }
 
     check_concurrent("--set easy=1 --seed 1 --out class", "--set easy=2 --seed 50 --out class")

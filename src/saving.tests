@@ -1,4 +1,5 @@
 import system { FakeDisk }
+import ./half_saved { half_saved_name }
 
 with Fs, Disk, FileInfo, FileControl = FakeDisk.new()
 
@@ -21,6 +22,7 @@ test "a folder that holds anything visible, or a file, is named and left alone" 
   expect Fs.files == before
 }
 
+// `other_save` looks like another program's half-saved file. Its digits are made up.
 table Belonging | path: Str                         | is_visible: Bool {
   settings      | ".DS_Store"                       | false
   dots          | "..."                             | false
@@ -58,7 +60,7 @@ test "wherever a save stops, deleting the pages that it left is enough to try ag
 
 test "a save doesn't wait forever for a half-saved file that seems to be in use" {
   io.make_folders("class")
-  held = io.open_to_write("class/.puzzles.html.acff929e736ae5f9.saving~")
+  held = io.open_to_write("class/{half_saved_name("puzzles.html")}")
   expect Disk.lock(held.handle, 1 << 62, 2, :exclusive) == :done  // A save locks these two bytes.
 
   page = File { name: "puzzles.html", contents: "one" }

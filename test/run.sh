@@ -12,8 +12,10 @@ status=0
 test "$status" = 1
 grep -q '^robot-dog: ' errors.txt
 
-# A half-saved file is removed without being written to, so any other name for it keeps its contents.
+# The digits have to be just these. src/half_saved.tests says where they come from.
 half_saved=.puzzles.html.acff929e736ae5f9.saving~
+
+# A half-saved file is removed without being written to, so any other name for it keeps its contents.
 echo mine > notes.txt
 mkdir class
 ln notes.txt "class/$half_saved"
