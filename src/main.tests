@@ -136,8 +136,8 @@ test "repeating --key or --plain is harmless" with scenarios {
 
 // A set's list. class_set.tests has the rules for which puzzles it takes.
 
-fn expect_list(arguments: Str, lines: Str) {
-  expect run_command("{arguments} --out class")
+fn expect_list(arguments: Str, lines: Str, folder: Str = "class") {
+  expect run_command("{arguments} --out {folder}")
     == CommandResult { exit_code: 0, stdout: "{lines}\n" }
 }
 
@@ -167,6 +167,21 @@ test "without a seed each set is new, and its first line makes it again" with sc
   })
 }
 
+test "--fault holds for every grade, and is in the list's first line" with scenarios {
+  with_tool(() => {
+    expect_list(
+      "--set hard=2,medium=2 --fault repeat --seed 900",
+      """
+        Class set: --set medium=2,hard=2 --seed 900 --fault repeat
+        1. medium, seed 900: Card 2 should be REPEAT next 2 cards 4 times.
+        2. medium, seed 905: Card 1 should be REPEAT next 4 cards 3 times.
+        3. hard, seed 900: Card 7 should be REPEAT next 3 cards 4 times.
+        4. hard, seed 902: Card 5 should be REPEAT next 3 cards 3 times.
+        """,
+    )
+  })
+}
+
 test "a plain set has the usual set's seeds, and can't go in its folder" with scenarios {
   answers = """
     1. easy, seed 503: Card 4 should be TURN LEFT.
@@ -178,8 +193,7 @@ test "a plain set has the usual set's seeds, and can't go in its folder" with sc
       "--set easy=3 --seed 500 --plain",
       "Class set: --set easy=3 --seed 500 --plain\n{answers}",
     )
-    expect run_command("--set easy=3 --seed 500 --out usual")
-      == CommandResult { exit_code: 0, stdout: "Class set: --set easy=3 --seed 500\n{answers}\n" }
+    expect_list("--set easy=3 --seed 500", "Class set: --set easy=3 --seed 500\n{answers}", "usual")
     expect_folder_refused("--set easy=3 --seed 500 --plain", "usual")
   })
 }
@@ -200,6 +214,20 @@ test "a plain set's first line ends with --plain, after any --fault" with scenar
   })
 }
 
+test "a set takes a repeated --plain, and passes over the same yards" with scenarios {
+  with_tool(() => {
+    expect_list(
+      "--plain --set hard=3 -s 2235 --plain",
+      """
+        Class set: --set hard=3 --seed 2235 --plain
+        1. hard, seed 2235: Card 1 should be STEP 1.
+        2. hard, seed 2237: Card 7 should be REPEAT next 2 cards 2 times.
+        3. hard, seed 2238: Card 8 should be STEP 1.
+        """,
+    )
+  })
+}
+
 // A set's folder
 
 fn expect_folder_refused(arguments: Str, folder: Str) {
@@ -207,6 +235,31 @@ fn expect_folder_refused(arguments: Str, folder: Str) {
   result = run_command("{arguments} --out {folder}")
   expect result.exit_code == 1 and result.stdout == "" and result.stderr.contains(folder)
   expect saved_files() == before
+}
+
+test "missing folders above a set's are made, and then aren't empty" with scenarios {
+  with_tool(() => {
+    expect_list(
+      "--set medium=3 --seed 840787",
+      """
+        Class set: --set medium=3 --seed 840787
+        1. medium, seed 840787: Card 1 should be TURN LEFT.
+        2. medium, seed 840790: Card 6 should be TURN RIGHT.
+        3. medium, seed 840789: Card 2 should be REPEAT next 4 cards 3 times.
+        """,
+      folder: "school/term/class",
+    )
+    paths = saved_files().keys()
+    expect paths.size == 9 and paths.all(path => path.starts_with("school/term/class/"))
+    expect_folder_refused("--set easy=1 --seed 1", "school")
+  })
+}
+
+test "a file in the folder's place is refused" with scenarios {
+  with_tool(() => {
+    write_file("class", "mine\n")
+    expect_folder_refused("--set easy=1 --seed 1", "class")
+  })
 }
 
 test "a folder with a visible file beside a hidden one is refused" with scenarios {
