@@ -87,7 +87,7 @@ fn sliding_example() -> Html {
   yard = Yard { size: 4, start: strip[0], heading: :east, kennel: strip[3], ice: strip[1..3] }
   slide = walk.run(yard, [:step(1)]) else panic("a step can be played")
   tiles = strip.map(square => yard_picture.tile(yard, square))
-  "{tiles}{yard_picture.dog(yard)}{track_picture.draw(slide, art.ink, is_numbered: false)}"
+  "{tiles}{yard_picture.dog(yard)}{track_picture.draw(slide, art.ink, number_size: none)}"
 }
 
 fn legend() -> Html {
@@ -148,7 +148,8 @@ fn outcome(yard: Yard, walked: Walk) -> Text {
 
 fn walk_panel(title: Str, made: Puzzle, walked: Walk, color: Str) -> Html {
   width = 334
-  picture = yard_picture.draw(made.yard, width, track_picture.draw(walked, color, made.grade))
+  track = track_picture.draw(walked, color, yard_picture.card_number_size(made.yard, width))
+  picture = yard_picture.draw(made.yard, width, track)
   """
     <g fill="{color}">{bold(width / 2, -38, 18, title, :middle)}</g>
     {picture}{label(width / 2, width + 34, 15, outcome(made.yard, walked), :middle)}

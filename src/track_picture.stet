@@ -1,7 +1,6 @@
 // Draws a walk, as an overlay for its yard. Each step is one arrow, which is dotted if it slides.
 import markup
 import ./art
-import ./grades { Grade }
 import ./walk { Step, Walk }
 import ./yard_picture { facing, on_square, square_size }
 
@@ -17,13 +16,6 @@ fn shaft(tail: Int, tip: Int, is_slide: Bool, color: Str) -> Html {
 
 fn arrowhead(tip: Int, color: Str) -> Html {
   "<path d='M{tip} 0l-28-15v30Z' fill='{color}' stroke='#fff' stroke-width='5' paint-order='stroke'/>"
-}
-
-// A key shrinks a larger yard more. These sizes, in the yard's units, print at 8 points or more.
-table number_size(grade: Grade) -> Int {
-  :easy   => 26
-  :medium => 32
-  :hard   => 34
 }
 
 fn has_two_digits(step: Step) -> Bool { step.at + 1 >= 10 }
@@ -61,17 +53,22 @@ const wide_burst: Html = """
 
 // The line stops at the edge of the square that the dog hit. The burst is a little short of there,
 // to keep clear of the letters and numbers beyond the fence.
-fn crash(step: Step, tail: Int, color: Str, size: Int) -> Html {
+fn crash(step: Step, tail: Int, color: Str, number_size: Int?) -> Html {
   edge = step.length * square_size - square_size / 2
   line = facing(step.heading, shaft(tail, edge, step.length > 1, color))
   shape = if has_two_digits(step) { wide_burst } else { burst }
-  on_square(step.from, "crash", "{line}{card_number(step, size, edge - 10, shape)}")
+  number: Html = if number_size is some(size) {
+    card_number(step, size, edge - 10, shape)
+  } else {
+    ""
+  }
+
+  on_square(step.from, "crash", "{line}{number}")
 }
 
-// A ring marks where the cards run out. With `is_numbered`, the first step of each card that's
-// played carries the card's number, at the size for a key of that `grade`.
-pub fn draw(walked: Walk, color: Str, grade: Grade = :easy, is_numbered: Bool = true) -> Html {
-  size = number_size(grade)
+// A ring marks where the cards run out. Given a `number_size`, it puts the card's number on a disc
+// at the first step of each card that's played, and on a burst at a crash.
+pub fn draw(walked: Walk, color: Str, number_size: Int?) -> Html {
   var parts = List<Html>()
   if not walked.crashed {
     ring: Html = "<circle r='45' fill='none' stroke='{color}' stroke-width='4'/>"
@@ -82,14 +79,19 @@ pub fn draw(walked: Walk, color: Str, grade: Grade = :easy, is_numbered: Bool = 
     is_last = index == walked.steps.size - 1
     tail = if index == 0 { 40 } else { 0 }  // The track leaves the dog's face clear.
     if is_last and walked.crashed {
-      parts.push(crash(step, tail, color, size))
+      parts.push(crash(step, tail, color, number_size))
       continue
     }
 
     tip = step.length * square_size - 3
     arrow: Html = "{shaft(tail, tip - 26, step.length > 1, color)}{arrowhead(tip, color)}"
     starts_card = index == 0 or walked.steps[index - 1].play != step.play
-    number: Html = if is_numbered and starts_card { numbered_disc(step, size, color) } else { "" }
+    number: Html = if starts_card and number_size is some(size) {
+      numbered_disc(step, size, color)
+    } else {
+      ""
+    }
+
     parts.push(on_square(step.from, "step", "{facing(step.heading, arrow)}{number}"))
   }
 

@@ -5,11 +5,11 @@ import ./yard { Heading, Square, Yard }
 
 pub const square_size = 100
 
-// The size of the fence's labels, in the yard's units.
-const usual_label_size = 26
+// The size of a label or a card number, in the yard's units, unless that would print too small.
+const usual_text_size = 26
 
-// Their least size in the page's units, which prints at just over 8 points.
-const min_printed_label_size = 13
+// No words may print smaller than this, which is in hundredths of the page's units.
+const eight_points = 1255
 
 table degrees(heading: Heading) -> Int {
   :east  => 0
@@ -50,6 +50,20 @@ pub fn dog(yard: Yard) -> Html {
   on_square(yard.start, "dog", "{facing(yard.heading, art.pointer)}{art.dog}")
 }
 
+// Returns a size in the yard's units that's at least `least_on_page`, in hundredths of the page's
+// units, once the yard has been shrunk to `width`.
+fn text_size(yard: Yard, width: Int, least_on_page: Int) -> Int {
+  max(usual_text_size, (least_on_page * yard.size * square_size).ceil_div(100 * width))
+}
+
+// The labels have room beyond the fence, so they go up to a whole unit of the page.
+fn label_size(yard: Yard, width: Int) -> Int { text_size(yard, width, eight_points.round_up(100)) }
+
+// The numbers on a walk have no room to spare. Their size is even, since a disc is built on half.
+pub fn card_number_size(yard: Yard, width: Int) -> Int {
+  text_size(yard, width, eight_points).round_up(2)
+}
+
 fn fence(size: Int, label_size: Int) -> Html {
   side = size * square_size + 16
   var parts = List<Html>()
@@ -79,7 +93,7 @@ pub fn draw(yard: Yard, width: Int, overlay: Html) -> Html {
   tiles = yard.squares().map(square => tile(yard, square))
   kennel = on_square(yard.kennel, "kennel", art.kennel)
   side = yard.size * square_size
-  border = fence(yard.size, max(usual_label_size, (min_printed_label_size * side).ceil_div(width)))
+  border = fence(yard.size, label_size(yard, width))
   picture: Html = "<g class='yard'>{tiles}{border}{kennel}{dog(yard)}{overlay}</g>"
   art.placed(0, 0, picture, F64(width) / F64(side))
 }

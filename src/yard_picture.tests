@@ -9,3 +9,10 @@ test "each thing is drawn on its own square" {
 }
 
 expect square_name(Square { column: 2, row: 3 }) == "C4"
+
+test "words in a yard are larger the more that it's shrunk" {
+  key_width = 334
+  (size, label, card_number) = each((6, 26, 26), (8, 32, 32), (9, 36, 34))
+  yard = Yard { ..yard_of([">K", ".."]), size }
+  expect label_size(yard, key_width) == label and card_number_size(yard, key_width) == card_number
+}
