@@ -18,28 +18,7 @@ fn arrowhead(tip: Int, color: Str) -> Html {
   "<path d='M{tip} 0l-28-15v30Z' fill='{color}' stroke='#fff' stroke-width='5' paint-order='stroke'/>"
 }
 
-fn has_two_digits(step: Step) -> Bool { step.at + 1 >= 10 }
-
-// Puts the number of the step's card on `shape`, `distance` units along the step.
-fn card_number(step: Step, size: Int, distance: Int, shape: Html) -> Html {
-  baseline = size / 2 - 4
-  number = art.bold(0, baseline, size, "{step.at + 1}", :middle)
-  art.placed(step.heading.across * distance, step.heading.down * distance, "{shape}{number}")
-}
-
-// The disc for a 10 only just fits between its own arrowhead and a number around the corner.
-fn numbered_disc(step: Step, size: Int, color: Str) -> Html {
-  (radius, outline, distance) = if has_two_digits(step) {
-    (28.5, 2.5, 39)
-  } else {
-    (F64(size / 2 + 5), 4.0, 40)
-  }
-
-  disc: Html = "<circle r='{radius}' fill='#fff' stroke='{color}' stroke-width='{outline}'/>"
-  card_number(step, size, distance, disc)
-}
-
-const burst: Html = """
+const usual_burst: Html = """
   <path d="M0-31L7-18L21-23L18-9L32-2L20 6L25 21L9 19L2 32L-6 19L-21 24L-19 9L-32 2L-19-6L-24-21L-9-18Z"
     fill="#ffd83d" stroke="#22303c" stroke-width="3" stroke-linejoin="round"/>
   """
@@ -51,19 +30,53 @@ const wide_burst: Html = """
     fill="#ffd83d" stroke="#22303c" stroke-width="3" stroke-linejoin="round"/>
   """
 
-// The line stops at the edge of the square that the dog hit. The burst is a little short of there,
-// to keep clear of the letters and numbers beyond the fence.
+// These are in the yard's units, like all lengths here.
+const disc_margin = 5         // How much a disc's radius is over half the size of its one digit.
+const space_above_digits = 8  // How much shorter a digit is than its font's size.
+const burst_setback = 10      // This keeps a burst clear of the labels beyond the fence.
+
+// `distance` is how far the disc's center is along its step.
+data Disc { radius: F64, outline: F64, distance: Int }
+
+// A card's number, with the shapes that hold it on an arrow and at a crash.
+data Badge { number: Int, size: Int, disc: Disc, burst: Html }
+
+fn badge_for(step: Step, size: Int) -> Badge {
+  number = step.at + 1
+  if number < 10 {
+    disc = Disc { radius: F64(size / 2 + disc_margin), outline: 4.0, distance: 40 }
+    Badge { number, size, disc, burst: usual_burst }
+  } else {
+    // On a hard key, this only just fits between its own arrowhead and a number around the corner.
+    disc = Disc { radius: 28.5, outline: 2.5, distance: 39 }
+    Badge { number, size, disc, burst: wide_burst }
+  }
+}
+
+// Centers the number on `shape`, and puts both `distance` units along the step.
+fn Badge.on_shape(self, shape: Html, step: Step, distance: Int) -> Html {
+  baseline = (@size - space_above_digits) / 2
+  digits = art.bold(0, baseline, @size, "{@number}", :middle)
+  art.placed(step.heading.across * distance, step.heading.down * distance, "{shape}{digits}")
+}
+
+fn numbered_disc(step: Step, color: Str, number_size: Int?) -> Html {
+  badge = badge_for(step, number_size else return "")
+  Disc { radius, outline, distance } = badge.disc
+  disc: Html = "<circle r='{radius}' fill='#fff' stroke='{color}' stroke-width='{outline}'/>"
+  badge.on_shape(disc, step, distance)
+}
+
+fn numbered_burst(step: Step, edge: Int, number_size: Int?) -> Html {
+  badge = badge_for(step, number_size else return "")
+  badge.on_shape(badge.burst, step, edge - burst_setback)
+}
+
+// The line stops at the edge of the square that the dog hit.
 fn crash(step: Step, tail: Int, color: Str, number_size: Int?) -> Html {
   edge = step.length * square_size - square_size / 2
   line = facing(step.heading, shaft(tail, edge, step.length > 1, color))
-  shape = if has_two_digits(step) { wide_burst } else { burst }
-  number: Html = if number_size is some(size) {
-    card_number(step, size, edge - 10, shape)
-  } else {
-    ""
-  }
-
-  on_square(step.from, "crash", "{line}{number}")
+  on_square(step.from, "crash", "{line}{numbered_burst(step, edge, number_size)}")
 }
 
 // A ring marks where the cards run out. Given a `number_size`, it puts the card's number on a disc
@@ -86,12 +99,7 @@ pub fn draw(walked: Walk, color: Str, number_size: Int?) -> Html {
     tip = step.length * square_size - 3
     arrow: Html = "{shaft(tail, tip - 26, step.length > 1, color)}{arrowhead(tip, color)}"
     starts_card = index == 0 or walked.steps[index - 1].play != step.play
-    number: Html = if starts_card and number_size is some(size) {
-      numbered_disc(step, size, color)
-    } else {
-      ""
-    }
-
+    number: Html = if starts_card { numbered_disc(step, color, number_size) } else { "" }
     parts.push(on_square(step.from, "step", "{facing(step.heading, arrow)}{number}"))
   }
 
