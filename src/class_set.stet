@@ -5,9 +5,8 @@ import ./grades { Grade }
 import ./maker
 import ./puzzle { Puzzle }
 
-// `fault` is the kind of card that has to be the wrong one, as printed. `is_plain` has no say in
-// which puzzles are chosen.
-pub data Request { counts: Counts, first_seed: u64, fault: Kind? = none, is_plain: Bool = false }
+// `fault` is the kind of card that has to be the wrong one, as printed.
+pub data Request { counts: Counts, first_seed: u64, fault: Kind? = none }
 
 // A puzzle, with the seed that makes it again.
 pub type Pick { pub readonly seed: u64, pub readonly puzzle: Puzzle }

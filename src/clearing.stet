@@ -96,3 +96,7 @@ pub fn make_plain(usual: Puzzle) -> Puzzle uses nothing {
 
   panic("the maker's puzzles are fair with all their rocks")
 }
+
+pub fn plain_or_usual(take usual: Puzzle, is_plain: Bool) -> Puzzle {
+  if is_plain { make_plain(usual) } else { usual }
+}

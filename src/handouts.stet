@@ -6,40 +6,51 @@ import ./sheets
 
 pub data File { name: Text, contents: Text }
 
-// The first line has the options that make the set again, and each other has a puzzle's answer.
-pub fn answer_list(request: Request, picks: [Pick]) -> List<Text> {
+// `list` is what's printed once all the files are saved.
+pub data Handouts { files: List<File>, list: Text }
+
+// Gives the options that make the set again.
+fn list_heading(request: Request, is_plain: Bool) -> Text {
   var heading = "Class set: --set {request.counts.text()} --seed {request.first_seed}"
   if request.fault is some(kind) { heading.add(" --fault {kind.name}") }
-  if request.is_plain { heading.add(" --plain") }
+  if is_plain { heading.add(" --plain") }
+  heading
+}
 
-  var lines: List<Text> = [heading]
-  for index, pick in picks {
-    origin = sheets.grade_and_seed(pick.puzzle, pick.seed)
-    lines.push("{index + 1}. {origin}: {sheets.answer(pick.puzzle)}")
-  }
-
-  lines
+fn answer_line(number: Int, pick: Pick) -> Text {
+  "{number}. {sheets.grade_and_seed(pick.puzzle, pick.seed)}: {sheets.answer(pick.puzzle)}"
 }
 
 fn svg_file(stem: Str, page: Html) -> File { File { name: "{stem}.svg", contents: page.xml() } }
 
-pub fn files(request: Request, picks: [Pick]) -> List<File> {
-  list = answer_list(request, picks)
-  answers = sheets.answers_sheet(list[0], list[1..])
-  var made = List<File>(), puzzles = List<Html>(), keys: List<Html> = [answers]
+fn booklet_file(stem: Str, title: Str, pages: [Html]) -> File {
+  File { name: "{stem}.html", contents: sheets.booklet(title, pages).text() }
+}
+
+fn files_of(picks: [Pick], answers_page: Html, is_plain: Bool) -> List<File> {
+  var files = List<File>(), puzzle_pages = List<Html>(), key_pages: List<Html> = [answers_page]
   for index, pick in picks {
     number = index + 1
-    shown = if request.is_plain { clearing.make_plain(pick.puzzle) } else { pick.puzzle }
-    puzzle = sheets.puzzle_sheet(shown, pick.seed, number)
-    key = sheets.key_sheet(shown, pick.seed, number)
-    made.push(svg_file("puzzle-{number.zero_pad(2)}", puzzle))
-    made.push(svg_file("key-{number.zero_pad(2)}", key))
-    puzzles.push(puzzle)
-    keys.push(key)
+    made = clearing.plain_or_usual(pick.puzzle, is_plain)
+    puzzle_page = sheets.puzzle_sheet(made, pick.seed, number)
+    key_page = sheets.key_sheet(made, pick.seed, number)
+    files.push(svg_file("puzzle-{number.zero_pad(2)}", puzzle_page))
+    files.push(svg_file("key-{number.zero_pad(2)}", key_page))
+    puzzle_pages.push(puzzle_page)
+    key_pages.push(key_page)
   }
 
-  made.push(svg_file("answers", answers))
-  made.push(File { name: "puzzles.html", contents: sheets.booklet("Puzzles", puzzles).text() })
-  made.push(File { name: "keys.html", contents: sheets.booklet("Answer keys", keys).text() })
-  made
+  files.push(svg_file("answers", answers_page))
+  files.push(booklet_file("puzzles", "Puzzles", puzzle_pages))
+  files.push(booklet_file("keys", "Answer keys", key_pages))
+  files
+}
+
+pub fn make(request: Request, picks: [Pick], is_plain: Bool) -> Handouts {
+  heading = list_heading(request, is_plain)
+  answers = List.filled_by(picks.size, index => answer_line(index + 1, picks[index]))
+  Handouts {
+    files: files_of(picks, sheets.answers_sheet(heading, answers), is_plain),
+    list: "{heading}\n{answers.join("\n")}\n",
+  }
 }

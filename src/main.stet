@@ -59,31 +59,24 @@ fn print_sheet(options: Options) {
 
   grade = options.grade else :easy
   seed = options.seed else random_seed_with_spare_ice(grade)
-  usual = maker.make(grade, seed)
-  made = if options.plain { clearing.make_plain(usual) } else { usual }
+  made = clearing.plain_or_usual(maker.make(grade, seed), options.plain)
   sheet = if options.key { sheets.key_sheet(made, seed) } else { sheets.puzzle_sheet(made, seed) }
   io.write_stdout(sheet.xml())
 }
 
-fn save_set(request: Request, folder: Path) {
+fn save_set(request: Request, is_plain: Bool, folder: Path) {
   claim before io.write_stdout(_) { saving.save_all returned _ }
 
-  picks = class_set.choose(request)
-  saving.save_all(folder, handouts.files(request, picks))
-  io.write_stdout(handouts.answer_list(request, picks).join("\n") + "\n")
+  set = handouts.make(request, class_set.choose(request), is_plain)
+  saving.save_all(folder, set.files)
+  io.write_stdout(set.list)
 }
 
 fn run(options: Options) {
   if options.set is some(set) and options.out is some(out) {
     first_seed = options.seed else random_seed()
-    request = Request {
-      counts: counts.parse(set),
-      first_seed,
-      fault: options.fault,
-      is_plain: options.plain,
-    }
-
-    save_set(request, out.path())
+    request = Request { counts: counts.parse(set), first_seed, fault: options.fault }
+    save_set(request, options.plain, out.path())
   } else {
     print_sheet(options)
   }
