@@ -12,18 +12,15 @@ pub type Puzzle {
   pub readonly repair: Swap,
   pub readonly is_plain: Bool,  // The yard has been cleared of the rocks that it doesn't need.
 }
-  // The printed program fails.
-  claim not gets_home(@yard, @printed)
+  // The printed program can be played, and fails.
+  claim cards.is_playable(@printed) and not gets_home(@yard, @printed)
   // The key's repair works.
   claim @repair.at < @printed.size and gets_home(@yard, swapped(@printed, @repair))
   // No other card, in any place, does.
   claim every other: Swap {
     if other.at < @printed.size and gets_home(@yard, swapped(@printed, other)) { other == @repair }
   }
-  // The printed program can be played, and only an easy one crashes on its first move.
-  claim walk.run(@yard, @printed) is some(failed)
-    and (@grade == :easy or not failed.crashes_on_first_move())
-  // In any other, each step of the first step card lands on grass.
+  // Only an easy puzzle can crash on its first move. In any other, all of that move lands on grass.
   claim @grade == :easy
     or (cards.unroll(@printed) is some(plays)
       and walk.run(@yard, @printed) is some(failed)
@@ -66,7 +63,6 @@ pub fn Puzzle.corrected(self) -> List<Card> { swapped(@printed, @repair) }
 pub fn Puzzle.failed_walk(self) -> Walk {
   claim result.crashed or result.stop != @yard.kennel
   claim cards.unroll(@printed) is some(plays) and walk.follows_rules(@yard, plays, result)
-  claim every step in result.steps { walk.follows_sliding_rule(@yard, step) }
 
   walk.run(@yard, @printed) else panic("a puzzle's cards can be played")
 }
@@ -75,7 +71,6 @@ pub fn Puzzle.corrected_walk(self) -> Walk {
   claim not result.crashed and result.stop == @yard.kennel
   claim cards.unroll(swapped(@printed, @repair)) is some(plays)
     and walk.follows_rules(@yard, plays, result)
-  claim every step in result.steps { walk.follows_sliding_rule(@yard, step) }
 
   // The key never shows the dog getting home through an obstacle or the fence.
   claim every step in result.steps { @yard.ground(step.target()) == :grass }

@@ -19,7 +19,7 @@ pub fn Step.target(self) -> Square { @from.ahead(@heading, @length) }
 // what it hit.
 pub data Walk { steps: List<Step>, stop: Square, crashed: Bool }
 
-pub spec fn follows_sliding_rule(yard: Yard, step: Step) -> Bool {
+spec fn follows_sliding_rule(yard: Yard, step: Step) -> Bool {
   step.length >= 1 and yard.ground(step.target()) != :ice and every passed in 1..step.length {
     yard.ground(step.from.ahead(step.heading, passed)) == :ice
   }
