@@ -13,7 +13,7 @@ spec fn only_loses_rocks(usual: Yard, plain: Yard) -> Bool {
     and plain.kennel == usual.kennel
     and every square: Square {
       plain.ground(square) == usual.ground(square)
-        or (usual.ground(square) == :obstacle and plain.ground(square) == :grass)
+        or (usual.ground(square) == :rock and plain.ground(square) == :grass)
     }
 }
 
@@ -35,8 +35,8 @@ fn with_only(yard: Yard, kept: [Square]) -> Yard {
 
   Yard {
     ..yard,
-    ice: yard.ice.filter(square => not yard.obstacles.has(square)),
-    obstacles: yard.obstacles.filter(rock => kept.has(rock)),
+    ice: yard.ice.filter(square => not yard.rocks.has(square)),
+    rocks: yard.rocks.filter(rock => kept.has(rock)),
   }
 }
 
@@ -87,7 +87,7 @@ pub fn make_plain(usual: Puzzle) -> Puzzle uses nothing {
   // Clearing never takes away the ice that hides the route.
   claim if usual.shows_spare_ice() { result.shows_spare_ice() }
 
-  rocks = usual.yard.squares().filter(square => usual.yard.ground(square) == :obstacle)
+  rocks = usual.yard.squares().filter(square => usual.yard.ground(square) == :rock)
   for count in 0..=rocks.size {
     for kept in choices(rocks, count) {
       if keeping(usual, kept) is some(plain) { return plain }

@@ -3,7 +3,7 @@ import ./sketch { rows_of }
 import ./yard_picture { square_name }
 
 fn rocks_of(made: Puzzle) -> Text {
-  made.yard.obstacles.map(rock => square_name(rock)).sorted().join(" ")
+  made.yard.rocks.map(rock => square_name(rock)).sorted().join(" ")
 }
 
 fn plain_rocks(grade: Grade, seed: u64) -> Text { rocks_of(make_plain(maker.make(grade, seed))) }
@@ -41,7 +41,7 @@ test "if either of two rocks would do, the first in reading order stays" {
 
 test "a rock that hid ice leaves grass" {
   (usual, square) = (maker.make(:hard, 20), Square { column: 2, row: 6 })
-  expect usual.yard.obstacles.has(square) and usual.yard.ice.has(square)
+  expect usual.yard.rocks.has(square) and usual.yard.ice.has(square)
   expect make_plain(usual).yard.ground(square) == :grass
 }
 

@@ -62,7 +62,7 @@ fn is_good_route(grade: Grade, yard: Yard, route: Walk) -> Bool {
 
 // Lists the squares that can be changed without changing the route.
 pub fn spare_squares(yard: Yard, route: Walk) -> List<Square> {
-  used = route.squares() + [yard.start] + yard.obstacles
+  used = route.squares() + [yard.start] + yard.rocks
   yard.squares().filter(square => not used.has(square))
 }
 
@@ -80,14 +80,14 @@ fn spread_ice(edit yard: Yard, route: Walk, edit rng: Rng) {
   }
 }
 
-// Adds a few obstacles as scenery, so that those which block a repair later don't stand out.
-fn scatter_obstacles(edit yard: Yard, route: Walk, edit rng: Rng) {
+// Adds a few rocks as scenery, so that those which block a repair later don't stand out.
+fn scatter_rocks(edit yard: Yard, route: Walk, edit rng: Rng) {
   for _ in 0..yard.size - 3 {
     clearings = spare_squares(yard, route).filter(square => {
-      yard.ground(square) == :grass and yard.obstacles.all(other => other.distance_to(square) > 2)
+      yard.ground(square) == :grass and yard.rocks.all(other => other.distance_to(square) > 2)
     })
 
-    yard.obstacles.push(rng.choice(clearings) else return)
+    yard.rocks.push(rng.choice(clearings) else return)
   }
 }
 
@@ -102,6 +102,6 @@ pub fn build_yard(grade: Grade, program: [Card], edit rng: Rng) -> Yard? {
   if not is_good_route(grade, yard, route) { return none }
 
   spread_ice(edit yard, route, edit rng)
-  scatter_obstacles(edit yard, route, edit rng)
+  scatter_rocks(edit yard, route, edit rng)
   yard
 }

@@ -1,4 +1,4 @@
-// Makes a puzzle: a program, a yard around its route, one spoiled card, and obstacles in the way of
+// Makes a puzzle: a program, a yard around its route, one spoiled card, and rocks in the way of
 // every other repair.
 import random { Rng }
 import ./cards { Card, Swap, swapped }
@@ -22,7 +22,7 @@ pub fn rival_walks(yard: Yard, printed: [Card], repair: Swap) -> List<Walk> {
     .filter(rival => rival.stop == yard.kennel)
 }
 
-// Adds obstacles off the route until no rival is left, each where it stops the most. Returns false
+// Adds rocks off the route until no rival is left, each where it stops the most. Returns false
 // if a rival keeps to the route's own squares, and so can't be stopped.
 fn block_rivals(edit yard: Yard, printed: [Card], repair: Swap, edit rng: Rng) -> Bool {
   route = walk.run(yard, swapped(printed, repair)) else panic("the right cards can be played")
@@ -34,7 +34,7 @@ fn block_rivals(edit yard: Yard, printed: [Card], repair: Swap, edit rng: Rng) -
     spots.retain(spot => rivals.any(rival => rival.has(spot)))
     rng.shuffle(edit spots)
     best = spots.max_by(spot => rivals.count(rival => rival.has(spot))) else return false
-    yard.obstacles.push(best)
+    yard.rocks.push(best)
   }
 }
 
@@ -59,7 +59,7 @@ fn spoil(grade: Grade, take yard: Yard, program: [Card], edit rng: Rng) -> Puzzl
 
   made = try Puzzle.of(grade, yard, printed)
 
-  // The route's slides were counted before the scenery and the obstacles went in.
+  // The route's slides were counted before the scenery and the rocks went in.
   if made.corrected_walk().slides() < grade.min_slides { return none }
   if fails_plainly(made) { made } else { none }
 }

@@ -1,11 +1,11 @@
 import ./sketch { rows_of, yard_of }
 import ./yard { Square }
 
-test "an obstacle goes in a rival's way, and off the route" {
+test "a rock goes in a rival's way, and off the route" {
   var yard = yard_of(["..K", ">..", "..."]), rng = random.new(1)
   printed: List<Card> = [:step(1), :turn(:left), :step(1), :turn(:right), :turn(:left)]
   expect block_rivals(edit yard, printed, Swap { at: 0, card: :step(2) }, edit rng)
-  expect yard.obstacles == [Square { column: 1, row: 0 }]
+  expect yard.rocks == [Square { column: 1, row: 0 }]
 }
 
 test "a rival that keeps to the route can't be blocked" {
@@ -38,7 +38,7 @@ test "an easy seed keeps its puzzle" {
   made = make(:easy, 1)
   expect made.printed == [:step(2), :repeat(2, 2), :step(3), :turn(:left), :step(3)]
   expect made.repair == Swap { at: 0, card: :turn(:right) }
-  expect made.yard.obstacles.map(rock => (rock.column, rock.row)) == [(1, 0), (1, 5), (2, 3)]
+  expect made.yard.rocks.map(rock => (rock.column, rock.row)) == [(1, 0), (1, 5), (2, 3)]
   expect rows_of(made.yard) == [
     ".#.~~~",
     "...~~~",

@@ -72,7 +72,7 @@ pub fn Puzzle.corrected_walk(self) -> Walk {
   claim cards.unroll(swapped(@printed, @repair)) is some(plays)
     and walk.follows_rules(@yard, plays, result)
 
-  // The key never shows the dog getting home through an obstacle or the fence.
+  // The key never shows the dog getting home through a rock or the fence.
   claim every step in result.steps { @yard.ground(step.target()) == :grass }
 
   walk.run(@yard, @corrected()) else panic("a repaired puzzle's cards can be played")

@@ -14,7 +14,7 @@ test "a program that works, has no repair or can't be played is no puzzle" {
   expect Puzzle.of(:easy, yard, []) is none
 }
 
-test "a second repair spoils a puzzle, until an obstacle blocks it" {
+test "a second repair spoils a puzzle, until a rock blocks it" {
   // Both a longer first step and a step in place of the last card get the dog home.
   program: List<Card> = [:step(1), :turn(:left), :step(1), :turn(:right), :turn(:left)]
   expect Puzzle.of(:easy, yard_of(["..K", ">..", "..."]), program) is none
@@ -35,6 +35,6 @@ test "ice is only spare if it's off the corrected walk, and not under a rock" {
   var yard = yard_of([">~.", "...", "~.K"])
   expect Puzzle.of(:easy, yard, printed)?.shows_spare_ice() == true
 
-  yard.obstacles.push(yard.ice[1])
+  yard.rocks.push(yard.ice[1])
   expect Puzzle.of(:easy, yard, printed)?.shows_spare_ice() == false
 }

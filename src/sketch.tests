@@ -1,7 +1,7 @@
 // Lets a test write a yard as rows of text.
 import ./yard { Heading, Square, Yard }
 
-// `>` is the dog facing east, `K` the kennel, `~` ice, `#` an obstacle and `.` grass.
+// `>` is the dog facing east, `K` the kennel, `~` ice, `#` a rock and `.` grass.
 pub fn yard_of(rows: [Str]) -> Yard {
   corner = Square { column: 0, row: 0 }
   var yard = Yard { size: rows.size, start: corner, heading: :east, kennel: corner }
@@ -10,7 +10,7 @@ pub fn yard_of(rows: [Str]) -> Yard {
       '>' => yard.start = square
       'K' => yard.kennel = square
       '~' => yard.ice.push(square)
-      '#' => yard.obstacles.push(square)
+      '#' => yard.rocks.push(square)
       else => {}
     }
   }
@@ -31,7 +31,7 @@ fn mark(yard: Yard, square: Square) -> Text {
     :grass if square == yard.kennel => "K"
     :grass => "."
     :ice => "~"
-    :obstacle | :fence => "#"
+    :rock | :fence => "#"
   }
 }
 

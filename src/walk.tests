@@ -24,7 +24,7 @@ test "a whole slide is one step, and the card's other steps follow it" {
   expect walked(rows, [:step(2)]).squares().map(square => square.column) == [1, 2, 3, 4]
 }
 
-test "an obstacle or the fence ends the walk, on grass and on ice" {
+test "a rock or the fence ends the walk, on grass and on ice" {
   program: List<Card> = [:step(1), :turn(:right), :step(1)]
   expect ending([">#.", "...", "..K"], program) == (0, 0, true)
   expect ending([">~#", "...", "..K"], program) == (1, 0, true)

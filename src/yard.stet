@@ -48,7 +48,8 @@ pub fn Square.distance_to(self, other: Square) -> Int {
   (@column - other.column).abs() + (@row - other.row).abs()
 }
 
-pub type Ground = grass | ice | obstacle | fence
+// A rock is what SPEC.md calls an obstacle.
+pub type Ground = grass | ice | rock | fence
 
 pub data Yard {
   size: Int,  // The number of squares along each side.
@@ -56,17 +57,17 @@ pub data Yard {
   heading: Heading,
   kennel: Square,
   ice: List<Square> = [],
-  obstacles: List<Square> = [],
+  rocks: List<Square> = [],
 }
 
 pub fn Yard.ground(self, square: Square) -> Ground {
   claim (result == :fence)
     == (min(square.column, square.row) < 0 or max(square.column, square.row) >= @size)
-  claim result == :fence or (result == :obstacle) == @obstacles.has(square)
-  claim result is :fence | :obstacle or (result == :ice) == @ice.has(square)
+  claim result == :fence or (result == :rock) == @rocks.has(square)
+  claim result is :fence | :rock or (result == :ice) == @ice.has(square)
 
   if not (0 <= square.column < @size and 0 <= square.row < @size) { return :fence }
-  if @obstacles.has(square) { return :obstacle }
+  if @rocks.has(square) { return :rock }
   if @ice.has(square) { :ice } else { :grass }
 }
 

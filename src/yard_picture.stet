@@ -41,7 +41,7 @@ pub fn tile(yard: Yard, square: Square) -> Html {
     :grass if has_tuft => on_square(square, "grass", "{art.grass}{art.tuft}")
     :grass => on_square(square, "grass", art.grass)
     :ice => on_square(square, "ice", art.ice)
-    :obstacle => on_square(square, "rock", "{art.grass}{art.rock}")
+    :rock => on_square(square, "rock", "{art.grass}{art.rock}")
     :fence => panic("only squares inside the fence are drawn")
   }
 }
