@@ -98,5 +98,7 @@ pub fn make_plain(usual: Puzzle) -> Puzzle uses nothing {
 }
 
 pub fn plain_or_usual(take usual: Puzzle, is_plain: Bool) -> Puzzle {
+  claim if (old usual).shows_spare_ice() { result.shows_spare_ice() }
+
   if is_plain { make_plain(usual) } else { usual }
 }
