@@ -1,8 +1,13 @@
 # Fix the Robot Dog's Route
 
-Makes paper puzzles for practicing debugging without a computer. A sheet shows an icy yard and a
-row of STEP, TURN and REPEAT cards. One card is wrong, and there's exactly one way to replace a card
-so that the robot dog ends at its kennel. The key names it, and draws the failed and corrected walks.
+This program makes paper puzzles that let children practice finding bugs without a computer. A sheet
+shows an icy yard and a row of STEP, TURN and REPEAT cards. One card is wrong, and there's exactly
+one way to replace a card so that the robot dog ends at its kennel. The key names that card, and
+draws the failed and corrected walks.
+
+## Making a puzzle
+
+Build the program, and then make a sheet and its key:
 
     stet build
     tmp/main --grade medium --seed 7 > puzzle.svg
@@ -18,10 +23,11 @@ A random puzzle always shows spare ice, which is ice off the corrected walk and 
 | `medium` | 8 × 8 | 7 | 1 | 2 or more | never |
 | `hard` | 9 × 9 | 10 | 2 | 3 or more | never |
 
-It exits with 2 for a wrong option, and with 1 if the page can't be written. An option that takes a
-value is refused if it's given twice, even with the same value. `--key` and `--plain` may repeat.
+The program exits with 2 for a wrong option, and with 1 if the page can't be written. An option that
+takes a value is refused if it's given twice, even with the same value. `--key` and `--plain` may
+repeat.
 
-## A plainer yard
+## Making a plainer yard
 
     tmp/main --seed 500 --plain > puzzle.svg
     tmp/main --seed 500 --plain --key > key.svg
@@ -31,115 +37,102 @@ walk hits it, or if it's needed to stop another replacement from ending on the k
 on it. Over half of all plain yards have no rock. The cards, the dog, the kennel, the ice that
 shows, the answer and both walks are the usual ones. The top corner reads "easy, seed 500, plain".
 
-## A class set
+## Making a class set
 
-    tmp/main --set easy=10,medium=15,hard=5 --out FOLDER [--seed N] [--fault step|turn|repeat]
-        [--plain]
+This command saves 30 puzzles and their keys in a folder called `class`:
 
-`--set` names one to three grades, each once, and asks for 40 puzzles at most. It can't go with
-`--grade` or `--key`. With `--fault`, every wrong card is of that kind, as printed. It saves:
+    tmp/main --set easy=10,medium=15,hard=5 --out class
 
 | File | What it holds |
 |-|-|
 | `puzzles.html` | All the puzzle sheets in order, and no answers |
 | `keys.html` | The answers page, and then all the keys in order |
-| `answers.svg` | The list below, on one page |
+| `answers.svg` | The list of answers, on one page |
 | `puzzle-01.svg`, `key-01.svg` and so on | The usual pages, each with its puzzle's number |
 
-Each HTML file needs no other file, and prints one sheet to a page. FOLDER is made if it's missing.
-If it's a file or holds anything, the command changes nothing and exits with 1. A file or folder
-whose name begins with a dot doesn't count, and is left alone, unless it's one of the program's own
-half-saved files. A failed save exits with 1 too. Once all is saved, it prints a list, whose first
-line makes the same set again:
+Print the two HTML files from a browser. Each needs no other file, and prints one sheet to a page.
+
+`--set` names one to three grades, each once, and asks for 40 puzzles at most. It can't go with
+`--grade` or `--key`. You can add `--fault step`, `--fault turn` or `--fault repeat`, so that every
+wrong card is of that kind, as printed. `--seed` says where the search for puzzles starts:
+
+    tmp/main --set easy=1,medium=1 --seed 20 --fault step --out pair
+
+Once all is saved, the command prints the list of answers. Its first line has the options that make
+the same set again:
 
     Class set: --set easy=1,medium=1 --seed 20 --fault step
     1. easy, seed 20: Card 2 should be STEP 1.
     2. medium, seed 21: Card 1 should be TURN LEFT.
+
+With `--plain`, a set takes the same seeds in the same order. All its sheets and keys are plain, and
+the first line of its list ends with `--plain`.
+
+The folder is made if it's missing. If it's a file or holds anything, the command changes nothing
+and exits with 1. A file or folder whose name begins with a dot doesn't count, and is left alone,
+unless it's one of the program's own half-saved files. A failed save exits with 1 too.
 
 Each grade tries seeds upward from `--seed`, or else from one random start below 1,000,000. After
 the largest seed comes 0. It takes each seed's usual puzzle, but passes over one if:
 - its wrong card isn't of the kind that `--fault` asks for;
 - its printed cards are those of a puzzle already taken;
 - its wrong card's number is already the answer for a third of the grade's count, rounded up; or
-- it shows no ice off the corrected walk.
+- it shows no spare ice.
 
 The puzzles are numbered from easy to hard. Within a grade, those with the fewest steps on the
 corrected walk come first, and ties stay in the order found.
 
-With `--plain`, a set takes the same seeds in the same order. All its sheets and keys are plain, and
-the first line of its list ends with `--plain`.
-
 ## How sure it is
-**Proved, for any yard and any row of cards** (src/cards.stet, src/yard.stet and src/walk.stet):
-- A row can be played just when no REPEAT holds another or reaches past the last card. It's played
-  from left to right, with each loop as many times as its card says, and no STEP or TURN skipped.
-- The dog takes just the steps that its cards ask for, until it crashes. Each starts where the last
-  one landed, and goes the way that the quarter turns before it have left the dog facing.
-- A step passes over nothing but ice, and ends at the first square that isn't ice. The dog crashes
-  just when that's a rock or the fence, and then stops on the square before it.
-- These rules allow only one walk, so anyone who follows them agrees with the program on whether
-  the dog ends at its kennel, and on whether it crashes during the first STEP card that's played.
 
-**Proved, for every puzzle** (src/maker.stet and src/puzzle.stet):
-- It has the size of yard and the number of cards that src/grades.stet gives for its grade.
-- The two walks worked out for its key are those of the printed and the corrected cards.
+What's proved holds for every input, and what's only tested holds for those that were tried. The
+proofs don't cover reading the options, or what goes on each page, in each file and in the list. Nor
+do they show that the program finds its puzzles without hanging or stopping on an error. Those
+things are only tested.
 
-**Checked for every puzzle as it's made,** with a proof that none skips a check (the same files):
-- The printed cards fail.
-- Of all 14 cards, tried in every place, just one replacement works. That one is the answer.
-- The way home has a slide.
-- Only an easy puzzle can crash on its first move.
+**The dog follows the rules.** It's proved that the dog plays its cards, turns, slides and crashes
+by rules that allow just one walk, so anyone who follows them agrees with the program. It's only
+tested that the printed words are those rules, and allow just the 14 cards that the program knows.
+The test holds a copy of the words, so whoever changes them has to judge what they mean.
 
-**Proved, when a puzzle is made plain** (src/clearing.stet):
-- It keeps the usual puzzle's cards, answer and corrected walk.
-- Nothing in the yard changes, except that rocks may become grass.
-- It's always checked again, to see that it has just one repair and the usual failed walk.
+**A puzzle has one answer, and suits its grade.** Every puzzle is checked as it's made, with a proof
+that none skips a check: the printed cards fail, just one replacement works, the way home has a
+slide, and only an easy puzzle can crash on its first move. It's proved that the yard and the row of
+cards have their grade's sizes, and that the key's walks are worked out from the printed and the
+corrected cards. The numbers of repeat cards and slides are only tested. So are the "Other rules" in
+NOTES.md, that the dog starts on grass, that yards with no spare ice are rare, and that a seed keeps
+its puzzle from one version to the next.
 
-**Proved, when a class set is chosen and saved** (src/class_set.stet, src/saving.stet and
-src/main.stet):
-- The puzzles chosen have just the counts and the kind of fault that were read from the options.
-- No two of them have the same cards.
-- No card number is the answer for more than a third of a grade's puzzles, rounded up.
-- Each is the usual puzzle for its grade and seed, until `--plain` clears its rocks.
-- Saving never overwrites a file. (On some shared folders, it could replace one that another program
-  makes at the same moment.)
-- The list isn't printed if a save fails.
+**A page shows its puzzle, and prints clearly.** This is only tested. A script reads over 300 sheets
+and keys from their shapes, and solves them with a dog of its own. It checks that a page fits its
+paper, and that all words and numbers print at 8 points or more and are never covered, crossed or
+too faint. Each card number on a walk has to fit its disc or burst, which may cover no arrowhead.
+The script doesn't render a page, so it can't tell whether a rock looks like one, and it measures
+words in DejaVu Sans, which is wider than the Arial that the sheets ask for. Another counts the
+pages that Chromium prints for a set of 40. No other browser is tried.
 
-The proofs don't cover reading the options, or what goes on each page, in each file and in the list.
-Nor do they show that the program finishes.
+**A plain puzzle is the same puzzle.** It's proved to keep the cards, the answer and the corrected
+walk, and that its yard only loses rocks. It's always checked again for having just one repair and
+the usual failed walk. It's only tested that it keeps the fewest rocks, lets no replacement crash on
+the kennel, and is the yard on both the sheet and the key.
 
-**Only tested:**
-- That the maker finds a puzzle for a seed, without hanging or stopping on an error.
-- That the printed rules are the proved ones, and allow just those 14 cards. A test holds a copy of
-  their words, so whoever changes them has to judge whether they still mean the same.
-- The pictures. test/read_the_sheets.py reads over 300 puzzles back from the shapes in their SVG,
-  going by the sheet's legend, and solves them with a dog of its own. It checks each card's paws,
-  arrow or bracket against its words, and each key's answer, arrows, numbers and captions against
-  its own walks. It doesn't render a page, so it can't tell whether a rock looks like one.
-- That a page fits its paper, and none of its words are covered, crossed or too faint. The script
-  measures them in DejaVu Sans, which is wider than the Arial that the sheets ask for.
-- That all words and numbers print at 8 points or more, and that each card number on a walk fits
-  its disc or burst, which covers no arrowhead.
-- That the dog starts on grass, each grade's numbers of repeat cards and slides, and the "Other
-  rules" in NOTES.md.
-- That yards with no ice off the corrected walk are rare: at most 5 in each grade's first 1,000, and
-  under 1 in 100 of a run of seeds that the script reads.
-- That a seed keeps its puzzle. Three are written out in src/maker.tests, and the script has
-  fingerprints of the yards, cards and answers of all its puzzles.
-- That a plain yard is always found, has the fewest rocks that will do, lets no replacement crash
-  on the kennel, and is the one drawn on both its sheet and its key. test/read_plain_sheets.py works
-  out over 300 from their usual sheets, and reads each plain sheet and key as above.
-- That an option which is given a value twice is refused.
-- Reading a set's options, that its search finds enough puzzles, and which seeds it takes, in what
-  order. test/read_a_set.py works out seven sets, two of them plain, from single sheets, by the
-  rules above.
-- That a set has all its files, with a sheet and a key for each puzzle chosen, and no answers in
-  `puzzles.html`.
-- That a number means the same puzzle in every file and in the list, and that 40 answers fit a page.
-- That a folder is refused just if it holds something that isn't hidden, that your hidden files
-  stay as they were, and that two runs at once never share a folder.
-- That the HTML files print one sheet to a page. test/print_a_set.py counts Chromium's pages for a
-  set of 40, on A4 and US Letter. No other browser is tried.
+**A class set is what you asked for.** It's proved that the chosen puzzles are the usual ones for
+their seeds, and have the counts and the kind of fault that were read from the options. No two have
+the same cards, and no card number is the answer for more than a third of a grade's puzzles, rounded
+up. Which seeds are taken, and in what order, is only tested. So is that all the files are there,
+that a number means the same puzzle in each, and that `puzzles.html` has no answers.
 
-The scripts need python3, and the one that prints is skipped without chromium. To read 1,500 seeds
-of each grade, run `PROGRAM=tmp/main test/read_the_sheets.py 1500`.
+**Your files are safe.** It's proved that saving never overwrites a file, and that the list isn't
+printed if a save fails. On some shared folders, though, a save could replace a file that another
+program makes at the same moment. It's only tested that a folder is refused just if it holds
+something that isn't hidden, that your hidden files stay as they were, and that two runs at once
+never share a folder.
+
+## Running the checks
+
+    stet prove --thorough
+    stet test --thorough --scripts
+
+The scripts in test/ need python3, and the one that prints is skipped without chromium. This reads
+1,500 seeds of each grade, in place of the usual 100:
+
+    PROGRAM=tmp/main test/read_the_sheets.py 1500
