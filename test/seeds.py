@@ -14,10 +14,10 @@ NO_SPARE_ICE_SEEDS = {
     "hard": [2236, 877833],
 }
 
-# These keys have the least room for their words and numbers.
+# These keys are hard to lay out clearly.
 CROWDED_SEEDS = {
     "easy": [1464],  # The dog hits the fence by A6, right beside the number of its row.
-    "medium": [303],
+    "medium": [303],  # Its card numbers were once too small to read.
     # With the usual seeds, these show each way that a disc or a burst shares a square with another,
     # or with an arrowhead, in the first million. Seed 303 has a 10 on a disc and on a burst.
     "hard": [
